@@ -1,0 +1,22 @@
+// One bead of water on the inside of the glass.
+import ./point { Point }
+
+// Water is counted in whole units, so that sums of it are exact.
+pub type Water = Int where it >= 0
+
+pub data Bead { at: Point, water: Water }
+
+pub fn Bead.radius(self) -> F64 { 0.5 + F64(@water).sqrt() / 75.0 }
+
+pub fn Bead.touches(self, other: Bead) -> Bool {
+  @at.distance_to(other.at) < @radius() + other.radius()
+}
+
+// The heavier bead pulls the lighter one in, and stays where it is.
+pub fn Bead.merged_with(self, other: Bead) -> Bead {
+  claim result.water == @water + other.water
+  claim identical(result.at, if @water >= other.water { @at } else { other.at })
+
+  heavier = if @water >= other.water { self } else { other }
+  Bead { ..heavier, water: @water + other.water }
+}

@@ -1,0 +1,41 @@
+// All the beads on the glass, and how they merge.
+import ./bead { Bead, Water }
+import ./point { Point }
+
+pub type Beads { pub readonly all: List<Bead> }
+
+pub fn Beads.new() -> Beads { Beads { all: [] } }
+
+pub spec fn Beads.water(self) -> Int { @all.sum(bead => bead.water) }
+
+// Puts a bead on the glass, where it merges with any that it touches. It grows as it does so, and
+// may then reach others.
+pub fn Beads.add(edit self, bead: Bead) {
+  claim @water() == old @water() + bead.water
+
+  // The new bead comes last, and is left touching no other.
+  claim @all.last() is some(last) and every i in 0..@all.size - 1 { not @all[i].touches(last) }
+
+  var merged = bead
+  while @all.find_where(other => other.touches(merged)) is some(index) {
+    invariant @water() + merged.water == old @water() + bead.water
+
+    merged = merged.merged_with(@all.swap_remove(index))
+  }
+
+  @all.push(merged)
+}
+
+// Removes the beads whose centers are within a circle, and returns their water.
+pub fn Beads.pick_up(edit self, center: Point, radius: F64) -> Water {
+  claim @water() + result == old @water()
+
+  var water: Water = 0
+  while @all.find_where(bead => bead.at.distance_to(center) < radius) is some(index) {
+    invariant @water() + water == old @water()
+
+    water += @all.swap_remove(index).water
+  }
+
+  water
+}

@@ -1,0 +1,38 @@
+fn in_a_row(places_and_water: [(F64, Water)]) -> Beads {
+  var beads = Beads()
+  for (x, water) in places_and_water { beads.add(Bead { at: Point(x, 0.0), water }) }
+  beads
+}
+
+fn contents(beads: Beads) -> List<(F64, Int)> {
+  beads.all.map(bead => (bead.at.x, Int(bead.water)))
+}
+
+test "beads that don't touch stay apart" {
+  expect contents(in_a_row([(0.0, 5625), (3.1, 5625)])) == [(0.0, 5625), (3.1, 5625)]
+}
+
+test "beads that touch become one, where the heavier was, whichever came first" {
+  expect contents(in_a_row([(0.0, 5625), (2.9, 5627)])) == [(2.9, 11_252)]
+  expect contents(in_a_row([(2.9, 5627), (0.0, 5625)])) == [(2.9, 11_252)]
+}
+
+test "equal beads in the very same place merge" {
+  expect contents(in_a_row([(1.0, 7), (1.0, 7)])) == [(1.0, 14)]
+}
+
+test "a merged bead swallows a neighbor that neither half could reach" {
+  expect contents(in_a_row([(0.0, 22_500), (3.5, 101), (-1.0, 22_000)])) == [(0.0, 44_601)]
+}
+
+test "picking up takes only the beads within reach" {
+  var beads = in_a_row([(0.0, 100), (5.0, 20), (10.0, 3)])
+  picked = beads.pick_up(Point(2.0, 0.0), 4.0)
+  expect picked == 120 and contents(beads) == [(10.0, 3)]
+}
+
+test "however beads land, none overlap and no water is lost" (drops: List<(u8, u16)>) {
+  beads = in_a_row(drops.map(((x, water)) => (F64(x) / 4.0, Water(water))))
+  expect beads.all.sum(bead => Int(bead.water)) == drops.sum(drop => Int(drop.1))
+  for i, bead in beads.all { expect not beads.all[..i].any(other => other.touches(bead)) }
+}
