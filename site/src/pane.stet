@@ -1,0 +1,149 @@
+// The inner face of the glass: a square grid of cells, and the mist that lies on them.
+import ./bead { Water }
+import ./noise
+import ./point { Point }
+
+// Left alone, every cell comes back to this much mist. Only breath makes it thicker.
+pub const resting_mist: u8 = 160
+
+// A smudge fades to this level as it ages, and then stays until the glass is cleaned.
+const faintest_smudge: u8 = 130
+
+pub type Side = Int where 1 <= it <= 4096
+
+pub type Pane {
+  pub readonly side: Side,
+  // The water that has condensed on each cell, row by row.
+  pub readonly mist: List<u8>,
+  // How lately a finger or a drip has passed. Wet glass has less grip.
+  pub readonly wetness: List<u8>,
+  // The oil that fingers leave. It can't be seen, but it holds less breath than clean glass does.
+  pub readonly smudge: List<u8>,
+  // The specks and scratches that beads catch on.
+  roughness: List<u8>,
+}
+
+pub fn Pane.new(side: Side) -> Pane {
+  cells = side * side
+  Pane {
+    side,
+    mist: List.filled(cells, resting_mist),
+    wetness: List.filled(cells, u8(0)),
+    smudge: List.filled(cells, u8(0)),
+    roughness: List.filled_by(
+      cells,
+      cell => level(noise.smooth(F64(cell % side) / 7.0, F64(cell / side) / 9.0)),
+    ),
+  }
+}
+
+pub spec fn Pane.water(self) -> Int { @mist.sum(mist => Int(mist)) }
+
+// Returns the index of the cell that's nearest to a point.
+pub fn Pane.cell_at(self, point: Point) -> Int {
+  point.y.to_int_clamped(0, @side - 1) * @side + point.x.to_int_clamped(0, @side - 1)
+}
+
+// Returns the most water that the glass can hold still at a point.
+pub fn Pane.grip_at(self, point: Point) -> Int {
+  cell = @cell_at(point)
+  grip(@roughness[cell], @wetness[cell])
+}
+
+fn grip(roughness: u8, wetness: u8) -> Int { 44_000 + 130 * Int(roughness) - 110 * Int(wetness) }
+
+pub proof fn wet_glass_grips_less(roughness: u8, drier: u8, wetter: u8) {
+  claim if drier < wetter { 0 < grip(roughness, wetter) < grip(roughness, drier) }
+}
+
+// Clears the mist from a disc, leaves it wet, and returns the water that came off.
+pub fn Pane.wipe(edit self, center: Point, radius: F64) -> Water {
+  claim @water() + result == old @water()
+
+  var water: Water = 0
+  patch = @patch_around(center, radius)
+  for row in patch.top..patch.bottom {
+    invariant @water() + water == old @water()
+
+    for column in patch.left..patch.right {
+      invariant @water() + water == old @water()
+
+      cover = coverage(center, radius, column, row)
+      cell = row * @side + column
+      remaining = min(@mist[cell], 255 - cover)
+      water += @mist[cell] - remaining
+      @mist[cell] = remaining
+      @wetness[cell] = max(@wetness[cell], cover)
+    }
+  }
+
+  water
+}
+
+// Leaves a finger's oil on a disc.
+pub fn Pane.smear(edit self, center: Point, radius: F64) {
+  claim @mist == old @mist
+
+  patch = @patch_around(center, radius)
+  for row in patch.top..patch.bottom {
+    for column in patch.left..patch.right {
+      cell = row * @side + column
+      @smudge[cell] = max(@smudge[cell], coverage(center, radius, column, row))
+    }
+  }
+}
+
+// Thickens the mist on a disc by a moment's worth of breath, which is weaker toward its edge.
+pub fn Pane.fog(edit self, center: Point, radius: F64) {
+  patch = @patch_around(center, radius)
+  falloff = 1.0 / (radius * radius)
+  for row in patch.top..patch.bottom {
+    down = F64(row) - center.y
+    for column in patch.left..patch.right {
+      across = F64(column) - center.x
+      strength = min(0.3 - 0.3 * (across * across + down * down) * falloff, 0.11)
+      cell = row * @side + column
+      room = F64(breath_held(@smudge[cell])) - F64(@mist[cell])
+      if strength > 0.0 and room > 0.0 { @mist[cell] += level(room * strength / 255.0) }
+    }
+  }
+}
+
+// Returns the thickest mist that breath can leave on a cell. This is what makes ghosts.
+fn breath_held(smudge: u8) -> u8 {
+  claim if smudge >= faintest_smudge { result <= 190 } else if smudge == 0 { result == 255 }
+
+  255 - smudge / 2
+}
+
+// Lets a row dry a little, and moves its mist toward the resting level. `turn` counts the row's
+// earlier turns, since the slower changes skip most of them.
+pub fn Pane.air_row(edit self, row: Int, turn: Int) {
+  (mist_returns, smudge_fades) = (turn % 5 == 0, turn % 12 == 0)
+  for cell in row * @side..(row + 1) * @side {
+    if @wetness[cell] > 0 { @wetness[cell] -= 1 }
+    if @mist[cell] > resting_mist { @mist[cell] -= 1 }
+    if mist_returns and @mist[cell] < resting_mist { @mist[cell] += 1 }
+    if smudge_fades and @smudge[cell] > faintest_smudge { @smudge[cell] -= 1 }
+  }
+}
+
+// A rectangle of cells, which stops short of `right` and `bottom`.
+data Patch { left: u16, top: u16, right: u16, bottom: u16 }
+
+fn Pane.patch_around(self, center: Point, radius: F64) -> Patch {
+  Patch {
+    left: u16((center.x - radius - 1.0).to_int_clamped(0, @side)),
+    top: u16((center.y - radius - 1.0).to_int_clamped(0, @side)),
+    right: u16((center.x + radius + 2.0).to_int_clamped(0, @side)),
+    bottom: u16((center.y + radius + 2.0).to_int_clamped(0, @side)),
+  }
+}
+
+// Returns how fully a disc covers a cell. Its edge is soft, so that strokes aren't jagged.
+fn coverage(center: Point, radius: F64, column: u16, row: u16) -> u8 {
+  level(0.5 + (radius - center.distance_to(Point(F64(column) + 0.5, F64(row) + 0.5))) / 2.4)
+}
+
+// Turns a share from 0 to 1 into the nearest byte.
+fn level(share: F64) -> u8 { u8((share * 255.0 + 0.5).to_int_clamped(0, 255)) }
