@@ -8,6 +8,9 @@ pub data Bead { at: Point, water: Water }
 
 pub fn Bead.radius(self) -> F64 { 0.5 + F64(@water).sqrt() / 75.0 }
 
+// The glass just beneath a bead, which it has to get past in order to run.
+pub fn Bead.foot(self) -> Point { @at.below(@radius() + 1.0) }
+
 pub fn Bead.touches(self, other: Bead) -> Bool {
   @at.distance_to(other.at) < @radius() + other.radius()
 }

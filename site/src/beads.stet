@@ -1,6 +1,8 @@
 // All the beads on the glass, and how they merge.
 import ./bead { Bead, Water }
+import ./pane { Pane }
 import ./point { Point }
+import ./running { excess_weight, outweighs_grip }
 
 pub type Beads { pub readonly all: List<Bead> }
 
@@ -38,4 +40,19 @@ pub fn Beads.pick_up(edit self, center: Point, radius: F64) -> Water {
   }
 
   water
+}
+
+// Removes and returns just the beads that outweigh their grip.
+pub fn Beads.take_runners(edit self, pane: Pane) -> List<Bead> {
+  claim identical(result, (old @all).filter(bead => outweighs_grip(bead, pane)))
+  claim identical(@all, (old @all).filter(bead => not outweighs_grip(bead, pane)))
+  claim @water() + result.sum(bead => bead.water) == old @water()
+
+  var runners = List<Bead>(), held = List<Bead>()
+  for bead in @all {
+    if excess_weight(bead, pane) > 0 { runners.push(bead) } else { held.push(bead) }
+  }
+
+  @all = held
+  runners
 }

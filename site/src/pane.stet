@@ -44,6 +44,9 @@ pub fn Pane.cell_at(self, point: Point) -> Int {
   point.y.to_int_clamped(0, @side - 1) * @side + point.x.to_int_clamped(0, @side - 1)
 }
 
+// Returns how wet the glass is at a point, from 0 to 1.
+pub fn Pane.wetness_at(self, point: Point) -> F64 { F64(@wetness[@cell_at(point)]) / 255.0 }
+
 // Returns the most water that the glass can hold still at a point.
 pub fn Pane.grip_at(self, point: Point) -> Int {
   cell = @cell_at(point)

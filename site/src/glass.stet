@@ -1,0 +1,43 @@
+// Everything that's on the inside of the windshield: the misted pane, and the beads on it.
+import ./bead { Bead, Water }
+import ./beads { Beads }
+import ./pane { Pane, Side }
+import ./running { outweighs_grip }
+
+pub data Glass { pane: Pane, beads: Beads }
+
+pub fn Glass.new(side: Side) -> Glass { Glass { pane: Pane(side), beads: Beads() } }
+
+pub spec fn Glass.water(self) -> Int { @pane.water() + @beads.water() }
+
+// Lets the heavy beads run for a tick, and returns the water that ran off the bottom.
+pub fn Glass.run_beads(edit self) -> Water {
+  claim @water() + result == old @water()
+
+  // While the glass can hold every bead, nothing in the picture changes.
+  claim if every bead in old @beads.all { not outweighs_grip(bead, old @pane) } {
+    identical(self, old self)
+  }
+
+  var drained: Water = 0
+  runners = @beads.take_runners(@pane)
+  for i, bead in runners {
+    invariant @water() + drained + runners[i..].sum(runner => runner.water) == old @water()
+
+    drained += @run(bead)
+  }
+
+  drained
+}
+
+// Moves a bead on, gathering the mist in its way. Returns its water if it has left the glass.
+fn Glass.run(edit self, bead: Bead) -> Water {
+  claim @water() + result == old @water() + bead.water
+
+  var moved = running.slid(bead, @pane)
+  if moved.at.y - moved.radius() > F64(@pane.side) { return moved.water }
+  moved.water += @pane.wipe(moved.at, 0.6 * moved.radius())
+  if running.shed(edit moved, bead.at) is some(droplet) { @beads.add(droplet) }
+  @beads.add(moved)
+  0
+}

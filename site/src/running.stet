@@ -1,0 +1,54 @@
+// When a bead runs, and which way it goes.
+import ./bead { Bead }
+import ./noise
+import ./pane { Pane }
+import ./point { Point }
+
+// Returns how much a bead outweighs the grip of the glass beneath it, which may be negative.
+pub fn excess_weight(bead: Bead, pane: Pane) -> Int {
+  claim (result > 0) == outweighs_grip(bead, pane)
+
+  bead.water - pane.grip_at(bead.foot())
+}
+
+pub spec fn outweighs_grip(bead: Bead, pane: Pane) -> Bool {
+  bead.water > pane.grip_at(bead.foot())
+}
+
+// Returns the bead as it is a tick later. This is the only code that moves one.
+pub fn slid(bead: Bead, pane: Pane) -> Bead {
+  claim result.water == bead.water
+  claim if not outweighs_grip(bead, pane) { identical(result, bead) }
+
+  excess = excess_weight(bead, pane)
+  if excess <= 0 { return bead }
+  speed = min(0.07 + F64(excess) / 110_000.0, 1.3)
+  heading = Point(veer(bead, pane), 1.0)
+  Bead { ..bead, at: bead.at + heading * (speed / heading.length()) }
+}
+
+// Returns how far a bead goes to the right for each cell that it falls. Uneven grip only makes it
+// waver, but a wet track pulls it in. It feels far enough out to find a track, and close enough in
+// to keep to the middle of one.
+fn veer(bead: Bead, pane: Pane) -> F64 {
+  (foot, near, far) = (bead.foot(), Point(2.0, 0.0), Point(bead.radius() + 1.5, 0.0))
+  waver = F64(pane.grip_at(foot - near) - pane.grip_at(foot + near)) / 30_000.0
+  pull = pane.wetness_at(foot + far) - pane.wetness_at(foot - far)
+  waver + 1.4 * pull
+}
+
+// Now and then a running bead leaves a droplet behind it, which is why a drip comes to a stop.
+pub fn shed(edit bead: Bead, from: Point) -> Bead? {
+  claim bead.water + (result?.water else 0) == old bead.water
+  claim identical(bead.at, old bead.at)
+
+  if noise.scatter(bead.water, (from.y * 64.0).to_int_clamped()) > 0.13 * (bead.at.y - from.y) {
+    return none
+  }
+
+  part = 7 + bead.water % 17
+  droplet = Bead { at: bead.at, water: bead.water / part }
+  gap = bead.radius() + droplet.radius() + 0.5
+  bead.water -= droplet.water
+  Bead { ..droplet, at: bead.at.toward(from, gap / bead.at.distance_to(from)) }
+}
