@@ -2,6 +2,7 @@
 import ./bead { Bead, Water }
 import ./beads { Beads }
 import ./pane { Pane, Side }
+import ./point { Point }
 import ./running { outweighs_grip }
 
 pub data Glass { pane: Pane, beads: Beads }
@@ -9,6 +10,15 @@ pub data Glass { pane: Pane, beads: Beads }
 pub fn Glass.new(side: Side) -> Glass { Glass { pane: Pane(side), beads: Beads() } }
 
 pub spec fn Glass.water(self) -> Int { @pane.water() + @beads.water() }
+
+// Rubs a disc with a fingertip, and returns the water of the mist and beads that were there.
+pub fn Glass.rub(edit self, center: Point, radius: F64) -> Water {
+  claim @water() + result == old @water()
+
+  @pane.smear(center, radius)
+  mist = @pane.wipe(center, radius)
+  mist + @beads.pick_up(center, radius - 0.5)
+}
 
 // Lets the heavy beads run for a tick, and returns the water that ran off the bottom.
 pub fn Glass.run_beads(edit self) -> Water {

@@ -1,5 +1,3 @@
-import ./point { Point }
-
 const start = Point(40.0, 10.0)
 
 fn with_bead(at: Point, water: Water) -> Glass {

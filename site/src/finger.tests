@@ -1,0 +1,50 @@
+fn drawn(points: [Point], tip: Tip = :finger) -> Glass {
+  var glass = Glass(200)
+  var finger = Finger.press(edit glass, tip, points[0])
+  for point in points[1..] { finger.drag(edit glass, point) }
+  finger.lift(edit glass)
+  glass
+}
+
+fn mist_at(glass: Glass, x: F64, y: F64) -> u8 { glass.pane.mist[glass.pane.cell_at(Point(x, y))] }
+
+test "one quick move clears an unbroken line, as wide as the tip" {
+  (tip, half_width) = each((Tip.little_finger, 4.0), (Tip.finger, 8.0), (Tip.palm, 26.0))
+  glass = drawn([Point(30.0, 100.0), Point(170.0, 100.0)], tip: tip)
+  for x in 30..170 {
+    expect mist_at(glass, F64(x), 100.0 + half_width - 2.0) == 0
+    expect mist_at(glass, F64(x), 100.0 + half_width + 1.0) == 160
+  }
+}
+
+test "a tap leaves all of its water in one bead, just below" {
+  glass = drawn([Point(50.0, 50.0), Point(50.0, 50.0)])
+  cleared = glass.pane.mist.sum(mist => 160 - Int(mist))
+  expect glass.beads.all == [Bead { at: Point(50.0, 58.2), water: cleared }]
+}
+
+test "a level stroke leaves beads on both edges, with most of the water on the lower one" {
+  (from, to) = each((10.0, 190.0), (190.0, 10.0))
+  beads = drawn([Point(from, 100.0), Point(to, 100.0)]).beads.all
+    .filter(bead => (bead.at.x - to).abs() > 10.0)
+  upper = beads.filter(bead => bead.at.y.is_near(91.8, 0.01))
+  lower = beads.filter(bead => bead.at.y.is_near(108.2, 0.01))
+  expect upper.size >= 5 and lower.size >= 5 and upper.size + lower.size == beads.size
+  expect lower.sum(bead => Int(bead.water)) > 2 * upper.sum(bead => Int(bead.water))
+}
+
+test "the water of a V gathers at its point, and drips from there" {
+  var glass = drawn([Point(60.0, 20.0), Point(100.0, 100.0), Point(115.0, 70.0)])
+  heaviest = glass.beads.all.max_by(bead => bead.water) else panic("there are no beads")
+  expect heaviest.at.distance_to(Point(100.0, 108.0)) < 2.0
+  for _ in 0..600 { _ = glass.run_beads() }
+  expect glass.pane.mist[140 * 200 + 85..140 * 200 + 115].has(0)
+}
+
+test "a finger sweeps up a bead that's in its way" {
+  var glass = Glass(200)
+  glass.beads.add(Bead { at: Point(100.0, 100.0), water: 30_000 })
+  var finger = Finger.press(edit glass, :finger, Point(80.0, 100.0))
+  finger.drag(edit glass, Point(120.0, 100.0))
+  expect glass.beads.all.all(bead => (bead.at.y - 100.0).abs() > 8.0)
+}
