@@ -56,3 +56,18 @@ pub fn Beads.take_runners(edit self, pane: Pane) -> List<Bead> {
   @all = held
   runners
 }
+
+// Condenses breath on the beads in a ring. They may then touch, or be heavy enough to run.
+pub fn Beads.feed(edit self, center: Point, inner: F64, outer: F64) {
+  fed = @all.filter(bead => inner <= bead.at.distance_to(center) < outer)
+  @all.retain(bead => not (inner <= bead.at.distance_to(center) < outer))
+  for bead in fed { @add(Bead { ..bead, water: bead.water + bead.water / 4 }) }
+}
+
+// Takes a little water from each bead, and removes those that have dried up. A crowd of them dries
+// faster, which keeps their number down however long someone scribbles.
+pub fn Beads.evaporate(edit self) {
+  loss = 12 + max(@all.size - 800, 0)
+  @all.retain(bead => bead.water > loss)
+  for edit bead in @all { bead.water -= loss }
+}

@@ -1,0 +1,26 @@
+// One breath, which spreads over the glass from where it lands.
+import ./glass { Glass }
+import ./point { Point }
+
+const lifetime_ticks = 96
+
+pub type Breath { pub readonly center: Point, reach: F64, age: Int = 0 }
+
+pub fn Breath.new(center: Point, reach: F64) -> Breath { Breath { center, reach } }
+
+pub fn Breath.is_spent(self) -> Bool { @age >= lifetime_ticks }
+
+// Goes from 0 to 1 as the breath is let out.
+pub fn Breath.progress(self) -> F64 { F64(@age) / F64(lifetime_ticks) }
+
+// It spreads quickly at first, and then slows.
+fn Breath.radius(self) -> F64 { @reach * @progress() * (2.0 - @progress()) }
+
+pub fn Breath.spread(edit self, edit glass: Glass) {
+  earlier_radius = @radius()
+  @age += 1
+  glass.pane.fog(@center, @radius())
+
+  // Each bead is fed once, as the edge of the breath passes it.
+  glass.beads.feed(@center, earlier_radius, @radius())
+}

@@ -1,0 +1,59 @@
+// What happens inside the car: fingers and breath on the glass, as time passes.
+import ./breath { Breath }
+import ./finger { Finger, Tip }
+import ./glass { Glass }
+import ./pane { Side }
+import ./point { Point }
+
+pub const ticks_per_second = 60
+
+// The glass changes too slowly to need airing at every tick, so its rows take turns.
+const ticks_per_turn = 16
+
+// Fogging is costly, and more breaths at once than this would look no different.
+const most_breaths = 3
+
+pub type Inside {
+  pub readonly glass: Glass,
+  // The fingers that are on the glass, by the ids of their pointers.
+  pub readonly fingers: Map<Int, Finger> = Map(),
+  pub readonly breaths: List<Breath> = [],
+  ticks: Int = 0,
+}
+
+pub fn Inside.new(side: Side) -> Inside { Inside { glass: Glass(side) } }
+
+// If that finger is already down, because its lift was never heard, it's lifted first.
+pub fn Inside.press(edit self, id: Int, tip: Tip, at: Point) {
+  @lift(id)
+  @fingers[id] = Finger.press(edit @glass, tip, at)
+}
+
+pub fn Inside.drag(edit self, id: Int, to: Point) {
+  if edit @fingers.get(id) is some(finger) { finger.drag(edit @glass, to) }
+}
+
+pub fn Inside.lift(edit self, id: Int) {
+  var finger = @fingers.swap_remove(id) else return
+  finger.lift(edit @glass)
+}
+
+pub fn Inside.breathe(edit self, center: Point, reach: F64) {
+  if @breaths.size < most_breaths { @breaths.push(Breath(center, reach)) }
+}
+
+pub fn Inside.tick(edit self) {
+  for edit breath in @breaths { breath.spread(edit @glass) }
+  @breaths.retain(breath => not breath.is_spent())
+  _ = @glass.run_beads()
+  @air()
+  @ticks += 1
+}
+
+fn Inside.air(edit self) {
+  first_row = @ticks % ticks_per_turn
+  if first_row == 0 { @glass.beads.evaporate() }
+  for row in first_row..@glass.pane.side by ticks_per_turn {
+    @glass.pane.air_row(row, @ticks / ticks_per_turn)
+  }
+}

@@ -1,0 +1,75 @@
+import ./bead { Bead }
+
+fn pass(edit inside: Inside, seconds: Int) {
+  for _ in 0..seconds * ticks_per_second { inside.tick() }
+}
+
+fn mist_at(inside: Inside, x: F64, y: F64) -> u8 {
+  inside.glass.pane.mist[inside.glass.pane.cell_at(Point(x, y))]
+}
+
+test "two fingers at once each draw their own line" {
+  var inside = Inside(100)
+  inside.press(1, :finger, Point(20.0, 20.0))
+  inside.press(2, :finger, Point(20.0, 80.0))
+  inside.drag(1, Point(50.0, 20.0))
+  inside.drag(2, Point(50.0, 80.0))
+  inside.lift(1)
+  inside.drag(1, Point(80.0, 20.0))
+  inside.drag(2, Point(80.0, 80.0))
+  expect [20.0, 50.0, 80.0].map(y => mist_at(inside, 35.0, y)) == [0, 160, 0]
+  expect [20.0, 50.0, 80.0].map(y => mist_at(inside, 75.0, y)) == [160, 160, 0]
+}
+
+test "a finger that's pressed twice leaves the first mark's water, and no line between" {
+  var inside = Inside(100)
+  inside.press(1, :finger, Point(20.0, 20.0))
+  inside.press(1, :finger, Point(80.0, 20.0))
+  expect mist_at(inside, 50.0, 20.0) == 160 and inside.glass.beads.all.size == 1
+}
+
+test "a drawing lasts for a minute, is gone in four, and comes back with a breath" {
+  var inside = Inside(60)
+  inside.press(1, :finger, Point(20.0, 20.0))
+  inside.lift(1)
+  pass(edit inside, 60)
+  expect mist_at(inside, 20.0, 20.0) == 45
+  pass(edit inside, 180)
+  expect inside.glass.pane.mist.all(mist => mist == 160)
+
+  inside.breathe(Point(30.0, 30.0), 80.0)
+  pass(edit inside, 2)
+  expect mist_at(inside, 20.0, 20.0) < 170 and mist_at(inside, 40.0, 20.0) > 240
+  expect inside.breaths.is_empty()
+}
+
+test "breath fattens a bead until it runs, and leaves alone one that's out of its reach" {
+  var inside = Inside(100)
+  (near, far) = (Point(20.0, 20.0), Point(80.0, 20.0))
+  for at in [near, far] { inside.glass.beads.add(Bead { at, water: 40_000 }) }
+  for _ in 0..4 {
+    inside.breathe(near, 30.0)
+    pass(edit inside, 2)
+  }
+
+  places = inside.glass.beads.all.map(bead => bead.at)
+  expect places.has(far) and not places.has(near) and places.any(at => at.y > 20.0)
+}
+
+type Move = press(Bool, Tip, i8, i8) | drag(Bool, i8, i8) | lift(Bool) | breathe(i8, i8) | wait
+
+test "whatever two fingers and a mouth do, no two beads are left overlapping" (moves: List<Move>) {
+  var inside = Inside(64)
+  for move in moves {
+    match move {
+      :press(is_left, tip, x, y) => inside.press(Int(is_left), tip, Point(F64(x), F64(y)))
+      :drag(is_left, x, y) => inside.drag(Int(is_left), Point(F64(x), F64(y)))
+      :lift(is_left) => inside.lift(Int(is_left))
+      :breathe(x, y) => inside.breathe(Point(F64(x), F64(y)), 90.0)
+      :wait => for _ in 0..10 { inside.tick() }
+    }
+
+    beads = inside.glass.beads.all
+    for i, bead in beads { expect not beads[..i].any(other => other.touches(bead)) }
+  }
+}
