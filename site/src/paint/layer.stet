@@ -1,0 +1,51 @@
+// A canvas that covers the frame, and whose pen measures in cells whatever its resolution.
+import browser
+
+import ../frame { Frame }
+import ../point { Point }
+
+pub type Pen = CanvasRenderingContext2D
+
+pub data Layer { pen: Pen, frame: Frame }
+
+pub fn Layer.new(frame: Frame, pixels_per_cell: F64) -> Layer {
+  Layer.on(document.create_element("canvas"), frame, pixels_per_cell)
+}
+
+pub fn Layer.on(canvas: HTMLCanvasElement, frame: Frame, pixels_per_cell: F64) -> Layer {
+  width = max((frame.width * pixels_per_cell).round(), 1.0)
+  height = max((frame.height * pixels_per_cell).round(), 1.0)
+  pen = sized_pen(canvas, width, height)
+  corner = frame.at(0.0, 0.0)
+  pen.scale(width / frame.width, height / frame.height)
+  pen.translate(-corner.x, -corner.y)
+  Layer { pen, frame }
+}
+
+// Returns the pen of a new, square canvas, which measures in pixels.
+pub fn square_pen(side: F64) -> Pen { sized_pen(document.create_element("canvas"), side, side) }
+
+fn sized_pen(canvas: HTMLCanvasElement, width: F64, height: F64) -> Pen {
+  canvas.width = width
+  canvas.height = height
+  canvas.get_context("2d") else panic("a canvas has a 2D context")
+}
+
+// Draws the whole of another layer over the whole of this one.
+pub fn Layer.cover_with(self, other: Layer, mode: GlobalCompositeOperation = :source_over) {
+  corner = @frame.at(0.0, 0.0)
+  @pen.global_composite_operation = mode
+  @pen.draw_image(other.pen.canvas, corner.x, corner.y, @frame.width, @frame.height)
+  @pen.global_composite_operation = :source_over
+}
+
+// Draws another canvas, stretched to reach `radii` across and down from `center`.
+pub fn stamp(pen: Pen, picture: Pen, center: Point, radii: Point) {
+  pen.draw_image(
+    picture.canvas,
+    center.x - radii.x,
+    center.y - radii.y,
+    2.0 * radii.x,
+    2.0 * radii.y,
+  )
+}

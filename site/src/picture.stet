@@ -1,0 +1,59 @@
+// The canvas: it follows the pointer, runs the clock, and has each frame painted.
+import browser
+
+import ./car
+import ./frame { Frame }
+import ./inside { ticks_per_second }
+import ./paint/painter { Painter }
+import ./point { Point }
+
+const tick_ms = 1000.0 / F64(ticks_per_second)
+
+// A hidden tab gets no frames, so a longer gap than this counts as this long.
+const longest_frame_ms = 100.0
+
+// Nearly everything is blurred, so more pixels than this would only cost time.
+const most_pixels_per_cell = 3.2
+
+pub view Picture() {
+  <canvas
+    role="img"
+    aria-label="A foggy windshield at night, with traffic lights behind it"
+    on.mount={await animate(element)}
+    on.pointerdown={if event.button == 0 { car.press(event.id, place_of(event)) }}
+    on.pointermove={car.drag(event.id, place_of(event))}
+    on.pointerup={car.lift(event.id)}
+    on.pointercancel={car.lift(event.id)}
+  ></canvas>
+}
+
+fn place_of(event: PointerEvent) -> Point {
+  car.frame.at(event.x / event.width, event.y / event.height)
+}
+
+fn animate(canvas: HTMLCanvasElement) {
+  var simulated_to = await Window.next_frame()
+  loop {
+    (width, height) = size_in_pixels(canvas)
+    car.set_frame(Frame.fitting(width, height))
+    painter = Painter(canvas, car.frame, min(width / car.frame.width, most_pixels_per_cell))
+    while size_in_pixels(canvas) == (width, height) {
+      painter.paint(car.windshield)
+      now = await Window.next_frame()
+      simulated_to = catch_up(max(simulated_to, now - longest_frame_ms), now)
+    }
+  }
+}
+
+// Runs the ticks that are due, and returns the time that they reach. Rounding to the nearest tick
+// gives a 60 Hz screen one in every frame, even though its frames are a little uneven.
+fn catch_up(from: F64, to: F64) -> F64 {
+  ticks = ((to - from) / tick_ms).round()
+  for _ in 0..ticks.to_int_clamped() { car.tick() }
+  from + ticks * tick_ms
+}
+
+fn size_in_pixels(canvas: HTMLCanvasElement) -> (F64, F64) {
+  ratio = window.device_pixel_ratio
+  (F64(max(canvas.client_width, 1)) * ratio, F64(max(canvas.client_height, 1)) * ratio)
+}

@@ -1,0 +1,39 @@
+import test_tabs { wait }
+
+import ./helpers { canvas, draw, is_clear, open_car }
+
+with test_tabs
+
+test "dragging clears the fog along the stroke, and hovering doesn't" {
+  tab = open_car()
+  tab.point_at(canvas(), 100.0, 90.0)
+  draw(tab, [(100.0, 50.0), (180.0, 50.0)])
+  tab.point_at(canvas(), 240.0, 50.0)
+  wait(200ms)
+  expect [80.0, 100.0, 140.0, 180.0, 210.0].map(x => is_clear(tab, x, 50.0))
+    == [false, true, true, true, false]
+  expect not is_clear(tab, 100.0, 80.0) and not is_clear(tab, 140.0, 36.0)
+}
+
+test "two fingers draw two lines, and an interrupted touch isn't joined to the next" {
+  tab = open_car()
+  tab.finger_down(canvas(), 100.0, 40.0, finger: 1)
+  tab.finger_down(canvas(), 100.0, 80.0, finger: 2)
+  tab.finger_move(canvas(), 130.0, 40.0, finger: 1)
+  tab.finger_move(canvas(), 130.0, 80.0, finger: 2)
+  tab.cancel_touch()
+  tab.finger_down(canvas(), 200.0, 40.0, finger: 1)
+  wait(200ms)
+  expect [40.0, 60.0, 80.0].map(y => is_clear(tab, 115.0, y)) == [true, false, true]
+  expect not is_clear(tab, 165.0, 40.0) and is_clear(tab, 200.0, 40.0)
+}
+
+test "a drawing survives turning the screen on its side and back" {
+  tab = open_car()
+  draw(tab, [(100.0, 50.0), (180.0, 50.0)])
+  tab.resize(360, 700)
+  wait(300ms)
+  tab.resize(640, 560, pixel_ratio: 2.0)
+  wait(300ms)
+  expect is_clear(tab, 140.0, 50.0) and not is_clear(tab, 140.0, 36.0)
+}
