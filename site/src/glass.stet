@@ -46,7 +46,7 @@ fn Glass.run(edit self, bead: Bead) -> Water {
 
   var moved = running.slid(bead, @pane)
   if moved.at.y - moved.radius() > F64(@pane.side) { return moved.water }
-  moved.water += @pane.wipe(moved.at, 0.6 * moved.radius())
+  moved.water += @pane.wipe(moved.at, 0.5 * moved.radius())
   if running.shed(edit moved, bead.at) is some(droplet) { @beads.add(droplet) }
   @beads.add(moved)
   0

@@ -32,13 +32,14 @@ fn place_of(event: PointerEvent) -> Point {
 }
 
 fn animate(canvas: HTMLCanvasElement) {
-  var simulated_to = await Window.next_frame()
+  start = await Window.next_frame()
+  var simulated_to = start
   loop {
     (width, height) = size_in_pixels(canvas)
     car.set_frame(Frame.fitting(width, height))
     painter = Painter(canvas, car.frame, min(width / car.frame.width, most_pixels_per_cell))
     while size_in_pixels(canvas) == (width, height) {
-      painter.paint(car.windshield)
+      painter.paint(car.windshield, (simulated_to - start) / 1000.0)
       now = await Window.next_frame()
       simulated_to = catch_up(max(simulated_to, now - longest_frame_ms), now)
     }

@@ -22,7 +22,7 @@ pub fn slid(bead: Bead, pane: Pane) -> Bead {
 
   excess = excess_weight(bead, pane)
   if excess <= 0 { return bead }
-  speed = min(0.07 + F64(excess) / 110_000.0, 1.3)
+  speed = min(0.05 + F64(excess) / 170_000.0, 1.3)
   heading = Point(veer(bead, pane), 1.0)
   Bead { ..bead, at: bead.at + heading * (speed / heading.length()) }
 }

@@ -1,7 +1,8 @@
 // A canvas that covers the frame, and whose pen measures in cells whatever its resolution.
 import browser
+import math { tau }
 
-import ../frame { Frame }
+import ../frame { Frame, glass_side }
 import ../point { Point }
 
 pub type Pen = CanvasRenderingContext2D
@@ -48,4 +49,28 @@ pub fn stamp(pen: Pen, picture: Pen, center: Point, radii: Point) {
     2.0 * radii.x,
     2.0 * radii.y,
   )
+}
+
+// Fills the whole layer with colors that change from top to bottom. Each comes with its y.
+pub fn Layer.wash(self, colors: [(F64, Str)]) {
+  gradient = @pen.create_linear_gradient(0, 0, 0, glass_side)
+  for (y, color) in colors { gradient.add_color_stop(y / F64(glass_side), color) }
+  @pen.fill_style = gradient
+  @pen.fill_rect(0, 0, glass_side, glass_side)
+}
+
+// Fills a circle with colors that change from its center, at 0, to its edge, at 1.
+pub fn shade_circle(pen: Pen, center: Point, radius: F64, colors: [(F64, Text)]) {
+  gradient = pen.create_radial_gradient(center.x, center.y, 0, center.x, center.y, radius)
+  for (share, color) in colors { gradient.add_color_stop(share, color) }
+  pen.fill_style = gradient
+  pen.begin_path()
+  pen.arc(center.x, center.y, radius, 0, tau)
+  pen.fill()
+}
+
+// Begins a path of straight lines through the points.
+pub fn trace_lines(pen: Pen, points: [Point]) {
+  pen.begin_path()
+  for point in points { pen.line_to(point.x, point.y) }
 }
