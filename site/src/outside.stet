@@ -37,7 +37,7 @@ fn Outside.catch_drop(edit self, frame: Frame) {
   size = scatter(@fallen, 3)
   @rain.push(Raindrop {
     at: frame.at(scatter(@fallen, 1), scatter(@fallen, 2)),
-    radius: 0.9 + 2.6 * size * size,
+    radius: 1.8 + 3.2 * size * size,
   })
 
   if @rain.size > most_drops { _ = @rain.remove(0) }

@@ -37,3 +37,12 @@ test "a drawing survives turning the screen on its side and back" {
   wait(300ms)
   expect is_clear(tab, 140.0, 50.0) and not is_clear(tab, 140.0, 36.0)
 }
+
+test "a drip runs from the point of a V, and clears a track below it" {
+  tab = open_car()
+  draw(tab, [(470.0, 20.0), (510.0, 70.0), (520.0, 55.0)])
+  below = List.filled_by(12, i => 498.0 + 2.0 * F64(i))
+  expect not below.any(x => is_clear(tab, x, 98.0))
+  wait(3s)
+  expect below.any(x => is_clear(tab, x, 98.0))
+}

@@ -52,7 +52,7 @@ fn car_ahead(rank: F64, time: F64) -> List<Light> {
 
 fn oncoming_car(rank: F64, time: F64) -> List<Light> {
   place = Place(-5.2 + 0.2 * rank, 0.7, 30.0 + 9.0 * rank - past_its_stop(rank, time))
-  pair_of_lamps(place, if rank == 1.0 { :warm } else { :white }, 0.75 * ease(time / 2.0))
+  pair_of_lamps(place, if rank == 1.0 { :warm } else { :white }, 0.5 * ease(time / 2.0))
 }
 
 // Returns how many meters a car is beyond the place where it waits. `rank` is its place in line.

@@ -3,19 +3,36 @@ import browser
 
 import ../frame { Frame }
 import ../windshield { Windshield }
+import ./bodywork
+import ./drops { Drops }
 import ./fog { Fog }
 import ./layer { Layer }
 import ./scenery { Scenery }
 
-pub type Painter { screen: Layer, scenery: Scenery, fog: Fog }
+pub type Painter { screen: Layer, cabin: Layer, scenery: Scenery, fog: Fog, drops: Drops }
 
 pub fn Painter.new(canvas: HTMLCanvasElement, frame: Frame, pixels_per_cell: F64) -> Painter {
-  Painter { screen: Layer.on(canvas, frame, pixels_per_cell), scenery: Scenery(frame), fog: Fog() }
+  cabin = Layer(frame, pixels_per_cell)
+  bodywork.paint_cabin(cabin)
+  screen = Layer.on(canvas, frame, pixels_per_cell)
+  Painter { screen, cabin, scenery: Scenery(frame), fog: Fog(), drops: Drops() }
 }
 
+// The layers go on from back to front, so nothing outside can cover anything inside.
 pub fn Painter.paint(self, windshield: Windshield, seconds: F64) {
+  blades = windshield.outside.wipers.blades(@screen.frame)
   @scenery.refresh(seconds)
+  @drops.refresh(@scenery.fogged)
+  for blade in blades { bodywork.paint_wiper_shadow(@scenery.fogged.pen, blade) }
   @fog.refresh(windshield.inside.glass.pane, @scenery.fogged)
+
+  // The street's layer is coarse. That blurs the rain, so it isn't mistaken for beads on the
+  // inside.
+  @drops.paint_rain(@scenery.clear.pen, windshield.outside.rain)
+  for blade in blades { bodywork.paint_wiper(@scenery.clear.pen, blade) }
+
   @screen.cover_with(@scenery.clear)
   @screen.pen.draw_image(@fog.pen.canvas, 0, 0)
+  @drops.paint_beads(@screen.pen, windshield.inside.glass)
+  @screen.cover_with(@cabin)
 }
