@@ -3,14 +3,23 @@ import test_tabs { BrowserTab, css, open_blank_tab, wait }
 
 pub fn canvas() -> Text { css("canvas") }
 
-// At this width a pixel is one cell. The low frame rate makes the tests quicker.
+// The low frame rate makes the tests quicker.
 pub fn open_car(address: Str = "/") -> BrowserTab {
   tab = open_blank_tab()
   tab.resize(640, 560)
   tab.set_frame_rate(10)
   tab.visit(address)
-  wait(300ms)
+  fit_window(tab)
   tab
+}
+
+// Makes the canvas 640 by 440, however tall the dashboard is. A pixel is then one cell, and always
+// has the same lights behind it.
+pub fn fit_window(tab: BrowserTab, pixel_ratio: F64 = 1.0) {
+  tab.resize(640, 560)
+  dashboard_height = 560 - tab.bounding_box(canvas()).height.round().to_int_clamped()
+  tab.resize(640, 440 + dashboard_height, pixel_ratio: pixel_ratio)
+  wait(300ms)
 }
 
 pub fn draw(tab: BrowserTab, points: [(F64, F64)]) {

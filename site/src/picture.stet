@@ -15,16 +15,35 @@ const longest_frame_ms = 100.0
 // Nearly everything is blurred, so more pixels than this would only cost time.
 const most_pixels_per_cell = 3.2
 
+const main_button = 0
+const right_button = 2
+
 pub view Picture() {
   <canvas
     role="img"
     aria-label="A foggy windshield at night, with traffic lights behind it"
     on.mount={await animate(element)}
-    on.pointerdown={if event.button == 0 { car.press(event.id, place_of(event)) }}
-    on.pointermove={car.drag(event.id, place_of(event))}
+    on.pointerdown={touch(event)}
+    on.pointermove={follow(event)}
     on.pointerup={car.lift(event.id)}
     on.pointercancel={car.lift(event.id)}
+    on.contextmenu={event.prevent_default()}
   ></canvas>
+}
+
+// On a Mac, a click with Control held is a right click.
+fn touch(event: PointerEvent) {
+  if event.button == right_button or event.ctrl {
+    car.puff(place_of(event))
+  } else if event.button == main_button {
+    car.press(event.id, place_of(event))
+  }
+}
+
+// A release isn't always reported, as when another button is still held.
+fn follow(event: PointerEvent) {
+  buttons = browser.event_of(event.handle)?.as<MouseEvent>()?.buttons else 1
+  if buttons % 2 == 1 { car.drag(event.id, place_of(event)) } else { car.lift(event.id) }
 }
 
 fn place_of(event: PointerEvent) -> Point {

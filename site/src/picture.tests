@@ -1,6 +1,6 @@
 import test_tabs { wait }
 
-import ./helpers { canvas, draw, is_clear, open_car }
+import ./helpers { canvas, draw, fit_window, is_clear, open_car }
 
 with test_tabs
 
@@ -33,15 +33,14 @@ test "a drawing survives turning the screen on its side and back" {
   draw(tab, [(100.0, 50.0), (180.0, 50.0)])
   tab.resize(360, 700)
   wait(300ms)
-  tab.resize(640, 560, pixel_ratio: 2.0)
-  wait(300ms)
+  fit_window(tab, pixel_ratio: 2.0)
   expect is_clear(tab, 140.0, 50.0) and not is_clear(tab, 140.0, 36.0)
 }
 
 test "a drip runs from the point of a V, and clears a track below it" {
   tab = open_car()
-  draw(tab, [(470.0, 20.0), (510.0, 70.0), (520.0, 55.0)])
-  below = List.filled_by(12, i => 498.0 + 2.0 * F64(i))
+  draw(tab, [(160.0, 20.0), (200.0, 70.0), (210.0, 55.0)])
+  below = List.filled_by(12, i => 188.0 + 2.0 * F64(i))
   expect not below.any(x => is_clear(tab, x, 98.0))
   wait(3s)
   expect below.any(x => is_clear(tab, x, 98.0))

@@ -1,0 +1,51 @@
+// The controls below the windshield.
+import icons { Icon }
+
+import ./car
+import ./finger { Tip }
+import ./wipers { Speed }
+
+pub view Dashboard() {
+  <footer>
+    <h1>"Finger on a " <em>"Foggy Windshield"</em></h1>
+    <div class="controls">
+      <TipChoice/>
+      <button class="primary breathe" on.click={car.breathe()}>
+        <Icon name={icons.wind}/>"Breathe"
+      </button>
+      <WiperSwitch/>
+    </div>
+  </footer>
+}
+
+view TipChoice() {
+  <fieldset>
+    <legend>"Draw with"</legend>
+    for tip in Tip.all {
+      <button
+        class="plain"
+        aria-label={tip.label}
+        data-tip={tip.label}
+        aria-pressed={tip == car.tip}
+        on.click={car.choose_tip(tip)}
+      >
+        <span class="dot" style.width="{4.0 * tip.radius.sqrt()}px"></span>
+      </button>
+    }
+  </fieldset>
+}
+
+view WiperSwitch() {
+  <fieldset>
+    <legend>"Wipers"</legend>
+    for speed in Speed.all {
+      <button
+        class="plain"
+        aria-pressed={speed == car.wiper_speed}
+        on.click={car.set_wipers(speed)}
+      >
+        {speed.label}
+      </button>
+    }
+  </fieldset>
+}

@@ -1,0 +1,67 @@
+import test_tabs { css, wait }
+
+import ./helpers { brightness, canvas, draw, is_clear, open_car }
+
+with test_tabs
+
+test "the chosen tip sets the width of the stroke" {
+  tab = open_car()
+  tab.click("Little finger")
+  draw(tab, [(100.0, 50.0), (180.0, 50.0)])
+  expect is_clear(tab, 140.0, 50.0) and not is_clear(tab, 140.0, 43.0)
+  tab.click("Palm")
+  draw(tab, [(100.0, 50.0), (180.0, 50.0)])
+  expect is_clear(tab, 140.0, 30.0) and not is_clear(tab, 212.0, 50.0)
+  expect ["Little finger", "Finger", "Palm"].map(
+    tip => tab.attribute(tip, "aria-pressed") == "true"
+  ) == [false, false, true]
+}
+
+test "breathing fogs a drawing over, and leaves its ghost" {
+  tab = open_car()
+  resting = brightness(tab, 140.0, 50.0)
+  draw(tab, [(100.0, 50.0), (180.0, 50.0)])
+  tab.click("Breathe")
+  wait(2s)
+  (ghost, beside) = (brightness(tab, 140.0, 50.0), brightness(tab, 140.0, 37.0))
+  expect not is_clear(tab, 140.0, 50.0)
+  expect beside > resting + 20 and ghost < beside - 30
+}
+
+test "a right click breathes on one spot, and draws nothing" {
+  tab = open_car()
+  draw(tab, [(80.0, 50.0), (220.0, 50.0)])
+  tab.point_at(canvas(), 90.0, 65.0)
+  tab.right_click(canvas())
+  wait(2s)
+  expect not is_clear(tab, 90.0, 50.0) and is_clear(tab, 200.0, 50.0)
+  expect brightness(tab, 90.0, 68.0) > brightness(tab, 90.0, 50.0) + 30
+}
+
+test "the wipers pass behind a drawing, and leave it and the fog as they were" {
+  tab = open_car()
+  draw(tab, [(200.0, 90.0), (300.0, 90.0)])
+  beside = List.filled_by(6, i => 200.0 + 20.0 * F64(i)).map(x => (x, brightness(tab, x, 76.0)))
+  tab.click("Slow")
+  var deepest_shadow = 0
+  for _ in 0..10 {
+    wait(100ms)
+    for (x, fog) in beside {
+      deepest_shadow = max(deepest_shadow, fog - brightness(tab, x, 76.0))
+    }
+  }
+
+  expect deepest_shadow > 10
+  tab.click("Off")
+  wait(2s)
+  for (x, fog) in beside {
+    expect is_clear(tab, x, 90.0) and brightness(tab, x, 76.0) >= fog - 3
+  }
+}
+
+test "the controls fit a small phone" {
+  tab = open_car()
+  tab.resize(320, 568)
+  expect not tab.overflows_horizontally(css("html"))
+    and not tab.overflows_horizontally(css("footer"))
+}
