@@ -6,7 +6,10 @@ pub type Water = Int where it >= 0
 
 pub data Bead { at: Point, water: Water }
 
-pub fn Bead.radius(self) -> F64 { 0.5 + F64(@water).sqrt() / 75.0 }
+// Past this size, a bead that gains water bulges and doesn't spread.
+const largest_radius = 6.5
+
+pub fn Bead.radius(self) -> F64 { min(0.5 + F64(@water).sqrt() / 75.0, largest_radius) }
 
 // The glass just beneath a bead, which it has to get past in order to run.
 pub fn Bead.foot(self) -> Point { @at.below(@radius() + 1.0) }

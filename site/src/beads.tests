@@ -36,3 +36,7 @@ test "however beads land, none overlap and no water is lost" (drops: List<(u8, u
   expect beads.all.sum(bead => Int(bead.water)) == drops.sum(drop => Int(drop.1))
   for i, bead in beads.all { expect not beads.all[..i].any(other => other.touches(bead)) }
 }
+
+test "the water of a whole windshield in one bead doesn't reach across the picture" {
+  expect in_a_row([(0.0, 50_000_000), (8.0, 100)]).all.size == 2
+}

@@ -88,13 +88,18 @@ fn street_lamps() -> List<Light> {
   )
 }
 
-// Three strings of bulbs sag across the street.
+// A string of bulbs zigzags away down the street, and sags at each of its three crossings.
 fn festoons() -> List<Light> {
+  hooks = [11.0, 26.0, 30.0, 60.0]
   List.filled_by(45, i => {
-    across = F64(i % 15 - 7) / 7.0
-    ahead = [17.0, 27.0, 44.0][i / 15]
-    Place(8.0 * across, 6.6 + 2.0 * across * across, ahead)
-      .light(:warm, blend(0.3, 0.55, scatter(i, 31)), width: 0.1, glow: 0.2)
+    (crossing, share) = (i / 15, F64(i % 15) / 15.0)
+    across = side_of_street(crossing) * (1.0 - 2.0 * share)
+    place = Place(
+      8.0 * across,
+      6.2 + 1.8 * across * across,
+      blend(hooks[crossing], hooks[crossing + 1], share),
+    )
+    place.light(:warm, blend(0.3, 0.55, scatter(i, 31)), width: 0.1, glow: 0.2)
   })
 }
 

@@ -8,7 +8,7 @@ const turns_amber = 22.0
 const cycle_seconds = 25.0
 
 // Each is the place of a signal's middle lamp.
-pub const signals = [Place(2.5, 3.3, 9.0), Place(-6.2, 3.3, 15.0)]
+pub const signals = [Place(2.5, 3.3, 9.0), Place(-7.4, 2.7, 16.0)]
 pub const lamp_spacing = 0.72
 
 pub fn lights(seconds: F64) -> List<Light> {
@@ -18,6 +18,15 @@ pub fn lights(seconds: F64) -> List<Light> {
   )
 }
 
+// Whether a signal stands in front of a light, which would otherwise look like one of its lamps.
+pub fn hides(light: Light) -> Bool {
+  signals.any(signal => {
+    offset = (light.at - signal.seen_at()) / signal.cells_per_meter()
+    offset.x.abs() < 0.65 and offset.y.abs() < 2.0 * lamp_spacing
+  })
+}
+
+// A lamp that's off still shows faintly.
 fn signal_lamps(signal: Place, time: F64) -> List<Light> {
   lamps = [
     (Hue.red, 1.0, between(0.0, turns_green, time)),
@@ -28,7 +37,7 @@ fn signal_lamps(signal: Place, time: F64) -> List<Light> {
   lamps.map(
     ((hue, step, strength)) => Place { ..signal, up: signal.up + step * lamp_spacing }.light(
       hue,
-      strength,
+      max(strength, 0.09),
       width: 0.46,
       glow: 1.7,
     )

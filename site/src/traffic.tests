@@ -1,6 +1,6 @@
 test "the signal goes red, green, amber and red again, one lamp at a time" {
   (seconds, hue) = each((5.0, Hue.red), (15.0, Hue.green), (23.0, Hue.amber), (26.0, Hue.red))
-  expect lights(seconds)[..3].filter(lamp => lamp.strength > 0.0).map(lamp => lamp.hue) == [hue]
+  expect lights(seconds)[..3].filter(lamp => lamp.strength > 0.09).map(lamp => lamp.hue) == [hue]
 }
 
 test "cars wait at the red light, and have gone by the end of the green one" {

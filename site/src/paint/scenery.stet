@@ -22,11 +22,12 @@ const fogged_pixels_per_cell = 0.25
 
 pub fn Scenery.new(frame: Frame) -> Scenery {
   lights = Lights()
+  steady = steady_lights().filter(light => not traffic.hides(light))
   clear_backdrop = blurred(unlit_street(frame))
-  lights.paint_clear(clear_backdrop.pen, steady_lights())
+  lights.paint_clear(clear_backdrop.pen, steady)
   fogged_backdrop = Layer(frame, fogged_pixels_per_cell)
   fogged_backdrop.wash([(0.0, "#27406e"), (340.0, "#6580ad"), (640.0, "#2f456e")])
-  lights.paint_fogged(fogged_backdrop.pen, steady_lights())
+  lights.paint_fogged(fogged_backdrop.pen, steady)
   Scenery {
     clear: Layer(frame, clear_pixels_per_cell),
     fogged: Layer(frame, fogged_pixels_per_cell),
