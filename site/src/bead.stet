@@ -15,6 +15,8 @@ pub fn Bead.radius(self) -> F64 { min(0.5 + F64(@water).sqrt() / 75.0, largest_r
 pub fn Bead.foot(self) -> Point { @at.below(@radius() + 1.0) }
 
 pub fn Bead.touches(self, other: Bead) -> Bool {
+  // Most pairs are far apart, and this rules them out without any square roots.
+  if (@at.x - other.at.x).abs() > 2.0 * largest_radius { return false }
   @at.distance_to(other.at) < @radius() + other.radius()
 }
 

@@ -99,16 +99,28 @@ pub fn Pane.smear(edit self, center: Point, radius: F64) {
 // Thickens the mist on a disc by a moment's worth of breath, which is weaker toward its edge.
 pub fn Pane.fog(edit self, center: Point, radius: F64) {
   patch = @patch_around(center, radius)
-  falloff = 1.0 / (radius * radius)
   for row in patch.top..patch.bottom {
-    down = F64(row) - center.y
-    for column in patch.left..patch.right {
-      across = F64(column) - center.x
-      strength = min(0.3 - 0.3 * (across * across + down * down) * falloff, 0.11)
-      cell = row * @side + column
-      room = F64(breath_held(@smudge[cell])) - F64(@mist[cell])
-      if strength > 0.0 and room > 0.0 { @mist[cell] += level(room * strength / 255.0) }
-    }
+    (start, end) = (row * @side + patch.left, row * @side + patch.right)
+    fog_row(
+      edit @mist[start..end],
+      @smudge[start..end],
+      Point(F64(patch.left), F64(row)) - center,
+      radius,
+    )
+  }
+}
+
+// `first` is where the row's first cell is, measured from the center of the breath.
+fn fog_row(edit mist: [u8], smudge: [u8], first: Point, radius: F64) {
+  require mist.size == smudge.size
+
+  falloff = 1.0 / (radius * radius)
+  for i in 0..mist.size {
+    room = Int(breath_held(smudge[i])) - Int(mist[i])
+    across = first.x + F64(i)
+    strength = 0.3 - 0.3 * (across * across + first.y * first.y) * falloff
+    gain = F64(room) * (if strength < 0.11 { strength } else { 0.11 }) + 0.5
+    if room > 0 and gain >= 1.0 { mist[i] += u8(gain.to_int_clamped(0, room)) }
   }
 }
 

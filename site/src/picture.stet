@@ -4,6 +4,7 @@ import browser
 import ./car
 import ./frame { Frame }
 import ./inside { ticks_per_second }
+import ./paint/fog { Fog }
 import ./paint/painter { Painter }
 import ./point { Point }
 
@@ -51,12 +52,13 @@ fn place_of(event: PointerEvent) -> Point {
 }
 
 fn animate(canvas: HTMLCanvasElement) {
+  fog = Fog()
   start = await Window.next_frame()
   var simulated_to = start
   loop {
     (width, height) = size_in_pixels(canvas)
     car.set_frame(Frame.fitting(width, height))
-    painter = Painter(canvas, car.frame, min(width / car.frame.width, most_pixels_per_cell))
+    painter = Painter(canvas, car.frame, min(width / car.frame.width, most_pixels_per_cell), fog)
     while size_in_pixels(canvas) == (width, height) {
       painter.paint(car.windshield, (simulated_to - start) / 1000.0)
       now = await Window.next_frame()

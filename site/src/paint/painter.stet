@@ -11,11 +11,18 @@ import ./scenery { Scenery }
 
 pub type Painter { screen: Layer, cabin: Layer, scenery: Scenery, fog: Fog, drops: Drops }
 
-pub fn Painter.new(canvas: HTMLCanvasElement, frame: Frame, pixels_per_cell: F64) -> Painter {
+// The fog is slow to set up, and doesn't depend on the size, so it's passed from painter to
+// painter.
+pub fn Painter.new(
+  canvas: HTMLCanvasElement,
+  frame: Frame,
+  pixels_per_cell: F64,
+  fog: Fog,
+) -> Painter {
   cabin = Layer(frame, pixels_per_cell)
   bodywork.paint_cabin(cabin)
   screen = Layer.on(canvas, frame, pixels_per_cell)
-  Painter { screen, cabin, scenery: Scenery(frame), fog: Fog(), drops: Drops() }
+  Painter { screen, cabin, scenery: Scenery(frame), fog, drops: Drops() }
 }
 
 // The layers go on from back to front, so nothing outside can cover anything inside.
