@@ -2,22 +2,42 @@
 import ./finger { Tip }
 import ./frame { Frame }
 import ./point { Point }
+import ./stroke { Stroke }
 import ./windshield { Windshield }
 import ./wipers { Speed }
 
 const puff_reach = 80.0
 
+// The page draws its opening picture with this finger. No pointer has its id.
+pub const unseen_finger = -2
+
+// What the visitor might try next.
+pub table Hint | words: Str {
+  draw         | "Draw in the fog with your finger."
+  breathe      | "Now breathe on the glass, and see what comes back."
+}
+
 pub var frame = Frame.fitting(1.0, 1.0)
+pub var is_framed = false
 pub var windshield = Windshield(Frame.fitting(1.0, 1.0))
 pub var tip = Tip.finger
+pub var hint: Hint? = :draw
 
 pub live wiper_speed = @windshield.outside.wipers.speed
 
-pub fn set_frame(to: Frame) { @frame = to }
+pub fn set_frame(to: Frame) { (@frame, @is_framed) = (to, true) }
 
 pub fn choose_tip(chosen: Tip) { @tip = chosen }
 
-pub fn press(id: Int, at: Point) { @windshield.inside.press(id, @tip, at) }
+pub fn leave_ghosts(strokes: [Stroke]) {
+  for stroke in strokes { @windshield.inside.leave_ghost(stroke) }
+}
+
+pub fn press(id: Int, at: Point) {
+  if id == unseen_finger { return @windshield.inside.press(id, :finger, at) }
+  @windshield.inside.press(id, @tip, at)
+  if @hint == Hint.draw { @hint = :breathe }
+}
 
 pub fn drag(id: Int, to: Point) { @windshield.inside.drag(id, to) }
 
@@ -26,10 +46,15 @@ pub fn lift(id: Int) { @windshield.inside.lift(id) }
 // A deep breath starts low on the glass, and reaches past every corner of the frame.
 pub fn breathe() {
   center = @frame.at(0.5, 0.7)
-  @windshield.inside.breathe(center, 1.15 * center.distance_to(@frame.at(0.0, 0.0)))
+  exhale(center, 1.15 * center.distance_to(@frame.at(0.0, 0.0)))
 }
 
-pub fn puff(at: Point) { @windshield.inside.breathe(at, puff_reach) }
+pub fn puff(at: Point) { exhale(at, puff_reach) }
+
+fn exhale(center: Point, reach: F64) {
+  @windshield.inside.breathe(center, reach)
+  if @hint != Hint.draw { @hint = none }
+}
 
 pub fn set_wipers(speed: Speed) { @windshield.set_wipers(speed) }
 

@@ -4,6 +4,7 @@ import ./finger { Finger, Tip }
 import ./glass { Glass }
 import ./pane { Side }
 import ./point { Point }
+import ./stroke { Stroke }
 
 pub const ticks_per_second = 60
 
@@ -36,6 +37,13 @@ pub fn Inside.drag(edit self, id: Int, to: Point) {
 pub fn Inside.lift(edit self, id: Int) {
   var finger = @fingers.swap_remove(id) else return
   finger.lift(edit @glass)
+}
+
+// Leaves the oil of a stroke without clearing any mist, as if it had been drawn long ago.
+pub fn Inside.leave_ghost(edit self, stroke: Stroke) {
+  claim @glass.pane.mist == old @glass.pane.mist
+
+  for point in stroke.path(1.5) { @glass.pane.smear(point, stroke.radius) }
 }
 
 pub fn Inside.breathe(edit self, center: Point, reach: F64) {

@@ -1,0 +1,29 @@
+import test_tabs { css, wait }
+
+import ./helpers { brightness, draw, is_clear, open_car }
+
+with test_tabs
+
+test "the hints lead from drawing to breathing, and then go" {
+  tab = open_car()
+  wait(400ms)
+  tab.click("Breathe")
+  expect tab.texts(css(".hint p")) == ["Draw in the fog with your finger."]
+  draw(tab, [(100.0, 50.0)])
+  expect tab.texts(css(".hint p")) == ["Now breathe on the glass, and see what comes back."]
+  tab.click("Breathe")
+  draw(tab, [(100.0, 50.0)])
+  expect tab.count(css(".hint p")) == 0
+}
+
+test "the page draws a heart, and hides a word that only breath shows" {
+  tab = open_car()
+  wait(1s)
+  expect brightness(tab, 296.0, 123.0) < brightness(tab, 296.0, 105.0) - 30
+
+  // These points are on the stem of the H, and beside it.
+  expect (brightness(tab, 64.0, 178.0) - brightness(tab, 53.0, 178.0)).abs() < 10
+  tab.click("Breathe")
+  wait(2s)
+  expect brightness(tab, 64.0, 178.0) - brightness(tab, 53.0, 178.0) > 25
+}
