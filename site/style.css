@@ -46,3 +46,21 @@ canvas {
     opacity: 0;
   }
 }
+
+.toasts {
+  --toasts-inset: 1.5rem 1.5rem auto auto;
+}
+
+dialog h2 {
+  font: italic 400 1.6rem/1.2 var(--font-heading);
+}
+
+dialog strong {
+  color: #ffbe6b;
+}
+
+@media (hover: none) {
+  dl.shortcuts {
+    display: none;
+  }
+}

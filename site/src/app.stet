@@ -1,19 +1,38 @@
+import widgets/shortcuts
+import widgets/toasts
 import widgets/tooltips
 
 import ./car
+import ./commands
 import ./dashboard { Dashboard }
+import ./help { Help }
 import ./opening
 import ./picture { Picture }
 
-task open { await opening.play() }
+task open {
+  run while not car.has_been_cleaned
+
+  await opening.play()
+}
 
 view Page() {
-  <main class="dark">
+  var listener = shortcuts.Listener()
+
+  <main
+    class="dark"
+    on.keydown={
+      if not event.repeat and @listener.press(event, commands.keyed) is some(command) {
+        commands.run(command)
+      }
+    }
+  >
     <Picture/>
     <div class="hint" role="status">
       if car.hint is some(hint) { <p key={hint.name}>{hint.words}</p> }
     </div>
     <Dashboard/>
+    if commands.shows_help { <Help/> }
+    <toasts.ToastList/>
     <tooltips.Tooltips/>
   </main>
 }

@@ -1,6 +1,7 @@
 // The page's state, and all the ways to change it.
 import ./finger { Tip }
-import ./frame { Frame }
+import ./frame { Frame, glass_side }
+import ./inside { Inside }
 import ./point { Point }
 import ./stroke { Stroke }
 import ./windshield { Windshield }
@@ -20,6 +21,7 @@ pub table Hint | words: Str {
 pub var frame = Frame.fitting(1.0, 1.0)
 pub var is_framed = false
 pub var windshield = Windshield(Frame.fitting(1.0, 1.0))
+pub var has_been_cleaned = false
 pub var tip = Tip.finger
 pub var hint: Hint? = :draw
 
@@ -55,6 +57,15 @@ fn exhale(center: Point, reach: F64) {
   @windshield.inside.breathe(center, reach)
   if @hint != Hint.draw { @hint = none }
 }
+
+// Starts again with fresh fog and no ghosts, and returns what was there.
+pub fn clean() -> Inside {
+  for id in @windshield.inside.fingers.keys() { lift(id) }
+  @has_been_cleaned = true
+  replace(edit @windshield.inside, Inside(glass_side))
+}
+
+pub fn restore(inside: Inside) { @windshield.inside = inside }
 
 pub fn set_wipers(speed: Speed) { @windshield.set_wipers(speed) }
 

@@ -83,6 +83,20 @@ fieldset button[aria-pressed="true"] {
   box-shadow: 0 0 1.6rem #f2a54133;
 }
 
+.tools {
+  display: flex;
+  justify-content: end;
+}
+
+.tools button {
+  width: min(2.8rem, 11vw);
+  min-width: 0;
+  height: 2.8rem;
+  border-radius: 2rem;
+  color: #9aa6c2;
+  font-size: 1.15rem;
+}
+
 @media (width < 62rem) {
   footer {
     grid-template-columns: 1fr auto;

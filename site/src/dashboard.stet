@@ -2,6 +2,7 @@
 import icons { Icon }
 
 import ./car
+import ./commands { Command }
 import ./finger { Tip }
 import ./wipers { Speed }
 
@@ -15,7 +16,25 @@ pub view Dashboard() {
       </button>
       <WiperSwitch/>
     </div>
+    <div class="tools">
+      <Tool command={:clean}><Icon name={icons.spray_can}/></Tool>
+      <Tool command={:save_photo}><Icon name={icons.camera}/></Tool>
+      <Tool command={:help}><Icon name={icons.info}/></Tool>
+    </div>
   </footer>
+}
+
+view Tool(command: Command, children: view(), ...button) {
+  <button
+    class="ghost icon"
+    aria-label={command.label}
+    data-tip={command.label}
+    data-tip-keys={command.keys.upper_ascii()}
+    on.click={commands.run(command)}
+    ...
+  >
+    children()
+  </button>
 }
 
 view TipChoice() {

@@ -21,6 +21,7 @@ const right_button = 2
 
 pub view Picture() {
   <canvas
+    id="picture"
     role="img"
     aria-label="A foggy windshield at night, with traffic lights behind it"
     on.mount={await animate(element)}

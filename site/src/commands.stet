@@ -1,0 +1,58 @@
+// What the dashboard's buttons and the keyboard's shortcuts do.
+import browser
+import widgets/shortcuts
+import widgets/toasts
+
+import ./car
+import ./finger { Tip }
+import ./wipers { Speed }
+
+pub table Command  | label: Str          | keys: Str {
+  breathe          | "Breathe"           | "b"
+  next_tip         | "Change finger"     | "f"
+  next_wiper_speed | "Switch the wipers" | "w"
+  clean            | "Clean the glass"   | "c"
+  save_photo       | "Save a photo"      | "p"
+  help             | "How it works"      | "?"
+}
+
+pub live keyed = Command.all.map(command => shortcuts.Command {
+  id: command,
+  label: command.label,
+  keys: command.keys,
+})
+
+pub var shows_help = false
+
+pub fn run(command: Command) {
+  match command {
+    :breathe => car.breathe()
+    :next_tip => car.choose_tip(Tip.all[(Int(car.tip) + 1) % Tip.all.size])
+    :next_wiper_speed => car.set_wipers(Speed.all[(Int(car.wiper_speed) + 1) % Speed.all.size])
+    :clean => clean()
+    :save_photo => save_photo()
+    :help => @shows_help = true
+  }
+}
+
+pub fn close_help() { @shows_help = false }
+
+action clean() {
+  overlap if running
+
+  before = car.clean()
+  if await toasts.show_with_button("The glass is clean, ghosts and all.", "Undo", duration: 6s) {
+    car.restore(before)
+  }
+}
+
+action save_photo() {
+  skip if running
+
+  canvas = document.element("canvas#picture")
+  if await canvas.blob("image/png") is some(photo) {
+    Files.download(File([photo], "foggy-windshield.png", type: "image/png"))
+  } else {
+    toasts.show("This browser couldn't take the photo.", kind: :error)
+  }
+}

@@ -1,0 +1,58 @@
+import test_tabs { role, wait }
+
+import ./helpers { brightness, canvas, draw, is_clear, open_car }
+
+with test_tabs
+
+test "cleaning leaves no drawing and no ghost, and stops the opening picture" {
+  tab = open_car()
+  draw(tab, [(100.0, 50.0), (180.0, 50.0)])
+  tab.click("Clean the glass")
+  tab.click("Breathe")
+  wait(2s)
+  expect (brightness(tab, 140.0, 50.0) - brightness(tab, 140.0, 37.0)).abs() < 12
+
+  // These points are on the second half of the heart, and beside it.
+  expect (brightness(tab, 385.0, 128.0) - brightness(tab, 385.0, 114.0)).abs() < 12
+}
+
+test "Undo brings back a drawing, even one that was cleaned in mid stroke" {
+  tab = open_car()
+  tab.point_at(canvas(), 100.0, 50.0)
+  tab.pointer_down()
+  tab.point_at(canvas(), 140.0, 50.0)
+  tab.press("c")
+  tab.point_at(canvas(), 200.0, 50.0)
+  tab.pointer_up()
+  wait(200ms)
+  expect not is_clear(tab, 130.0, 50.0) and not is_clear(tab, 180.0, 50.0)
+  tab.click("Undo")
+  wait(200ms)
+  expect is_clear(tab, 130.0, 50.0) and not is_clear(tab, 180.0, 50.0)
+}
+
+test "the photo is a PNG that's as large as the canvas" {
+  tab = open_car()
+  tab.click("Save a photo")
+  wait(300ms)
+  [photo] = tab.downloads() else panic("there should be one download")
+  expect photo.name == "foggy-windshield.png" and photo.body[1..4] == "PNG".bytes
+  expect photo.body.be32(16) == 640 and photo.body.be32(20) == 440
+}
+
+test "keys step through the switches, once for each press, and open the help" {
+  tab = open_car()
+  for speed in ["Slow", "Fast", "Off"] {
+    tab.press("w")
+    expect tab.attribute(speed, "aria-pressed") == "true"
+  }
+
+  tab.key_down("f")
+  tab.key_repeat("f")
+  tab.key_up("f")
+  expect tab.attribute("Palm", "aria-pressed") == "true"
+  tab.press("?")
+  expect tab.is_visible(role(:dialog))
+  tab.click("Back to the glass")
+  expect not tab.is_visible(role(:dialog))
+}

@@ -1,0 +1,29 @@
+// The sheet that explains the page, and lists its keys.
+import widgets/dialog
+import widgets/shortcuts
+
+import ./commands
+
+pub view Help() {
+  <dialog.Dialog aria-label="How the glass works" on.close={commands.close_help()}>
+    <h2>"How the glass works"</h2>
+    <p>
+      <strong>"Draw. "</strong>
+      "Your finger pushes the mist aside as beads. They merge, and one that outweighs the grip of "
+      "the glass will run, along a wet track if it can find one."
+    </p>
+    <p>
+      <strong>"Breathe. "</strong>
+      "The fog comes back, and with it the ghost of all that was drawn there. With a mouse, a right "
+      "click breathes on one spot."
+    </p>
+    <p>
+      <strong>"Try the wipers. "</strong>
+      "They're on the outside, so they clear the rain and never your drawing."
+    </p>
+    <shortcuts.Sheet commands={commands.keyed}/>
+    <footer>
+      <button class="primary" on.click={commands.close_help()}>"Back to the glass"</button>
+    </footer>
+  </dialog.Dialog>
+}
