@@ -1,3 +1,4 @@
+import router
 import widgets/shortcuts
 import widgets/toasts
 import widgets/tooltips
@@ -9,10 +10,16 @@ import ./help { Help }
 import ./opening
 import ./picture { Picture }
 
-task open {
+task read_link {
+  restart on router.fragment()
+
+  await opening.read_link(router.fragment())
+}
+
+task doodle {
   run while not car.has_been_cleaned
 
-  await opening.play()
+  await opening.doodle()
 }
 
 view Page() {

@@ -3,6 +3,7 @@ import ./finger { Tip }
 import ./frame { Frame, glass_side }
 import ./inside { Inside }
 import ./point { Point }
+import ./sketch { Sketch }
 import ./stroke { Stroke }
 import ./windshield { Windshield }
 import ./wipers { Speed }
@@ -16,11 +17,13 @@ pub const unseen_finger = -2
 pub table Hint | words: Str {
   draw         | "Draw in the fog with your finger."
   breathe      | "Now breathe on the glass, and see what comes back."
+  message      | "Someone left you a message. Breathe on the glass."
 }
 
 pub var frame = Frame.fitting(1.0, 1.0)
 pub var is_framed = false
 pub var windshield = Windshield(Frame.fitting(1.0, 1.0))
+pub var sketch = Sketch()
 pub var has_been_cleaned = false
 pub var tip = Tip.finger
 pub var hint: Hint? = :draw
@@ -35,15 +38,28 @@ pub fn leave_ghosts(strokes: [Stroke]) {
   for stroke in strokes { @windshield.inside.leave_ghost(stroke) }
 }
 
+pub fn receive_message(strokes: [Stroke]) {
+  _ = clean()
+  leave_ghosts(strokes)
+  @hint = :message
+}
+
 pub fn press(id: Int, at: Point) {
   if id == unseen_finger { return @windshield.inside.press(id, :finger, at) }
   @windshield.inside.press(id, @tip, at)
+  @sketch.start(id, @tip.radius, at)
   if @hint == Hint.draw { @hint = :breathe }
 }
 
-pub fn drag(id: Int, to: Point) { @windshield.inside.drag(id, to) }
+pub fn drag(id: Int, to: Point) {
+  @windshield.inside.drag(id, to)
+  @sketch.extend(id, to)
+}
 
-pub fn lift(id: Int) { @windshield.inside.lift(id) }
+pub fn lift(id: Int) {
+  @windshield.inside.lift(id)
+  @sketch.finish(id)
+}
 
 // A deep breath starts low on the glass, and reaches past every corner of the frame.
 pub fn breathe() {
@@ -58,14 +74,22 @@ fn exhale(center: Point, reach: F64) {
   if @hint != Hint.draw { @hint = none }
 }
 
+pub type Drawing { inside: Inside, sketch: Sketch }
+
 // Starts again with fresh fog and no ghosts, and returns what was there.
-pub fn clean() -> Inside {
+pub fn clean() -> Drawing {
   for id in @windshield.inside.fingers.keys() { lift(id) }
   @has_been_cleaned = true
-  replace(edit @windshield.inside, Inside(glass_side))
+  if @hint == Hint.message { @hint = none }
+  Drawing {
+    inside: replace(edit @windshield.inside, Inside(glass_side)),
+    sketch: replace(edit @sketch, Sketch()),
+  }
 }
 
-pub fn restore(inside: Inside) { @windshield.inside = inside }
+pub fn restore(drawing: Drawing) {
+  (@windshield.inside, @sketch) = (drawing.inside, drawing.sketch)
+}
 
 pub fn set_wipers(speed: Speed) { @windshield.set_wipers(speed) }
 

@@ -5,6 +5,7 @@ import widgets/toasts
 
 import ./car
 import ./finger { Tip }
+import ./message
 import ./wipers { Speed }
 
 pub table Command  | label: Str          | keys: Str {
@@ -13,6 +14,7 @@ pub table Command  | label: Str          | keys: Str {
   next_wiper_speed | "Switch the wipers" | "w"
   clean            | "Clean the glass"   | "c"
   save_photo       | "Save a photo"      | "p"
+  copy_link        | "Send as a secret"  | "l"
   help             | "How it works"      | "?"
 }
 
@@ -31,6 +33,7 @@ pub fn run(command: Command) {
     :next_wiper_speed => car.set_wipers(Speed.all[(Int(car.wiper_speed) + 1) % Speed.all.size])
     :clean => clean()
     :save_photo => save_photo()
+    :copy_link => copy_link()
     :help => @shows_help = true
   }
 }
@@ -54,5 +57,22 @@ action save_photo() {
     Files.download(File([photo], "foggy-windshield.png", type: "image/png"))
   } else {
     toasts.show("This browser couldn't take the photo.", kind: :error)
+  }
+}
+
+action copy_link() {
+  skip if running
+
+  if car.sketch.strokes.is_empty() { return toasts.show("Draw your secret first.") }
+  text = message.encode(car.sketch.strokes) else return toasts.show(
+    "That's too much for a link. Clean the glass, and draw less.",
+    kind: :warning,
+  )
+
+  address = window.location.href
+  if await Clipboard.write("{address.cut('#').0}#{text}") {
+    toasts.show("Link copied. They'll have to breathe to see it.", kind: :success)
+  } else {
+    toasts.show("This browser wouldn't copy the link.", kind: :error)
   }
 }

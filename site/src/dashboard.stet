@@ -19,6 +19,7 @@ pub view Dashboard() {
     <div class="tools">
       <Tool command={:clean}><Icon name={icons.spray_can}/></Tool>
       <Tool command={:save_photo}><Icon name={icons.camera}/></Tool>
+      <Tool command={:copy_link}><Icon name={icons.send}/></Tool>
       <Tool command={:help}><Icon name={icons.info}/></Tool>
     </div>
   </footer>

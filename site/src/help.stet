@@ -21,6 +21,11 @@ pub view Help() {
       <strong>"Try the wipers. "</strong>
       "They're on the outside, so they clear the rain and never your drawing."
     </p>
+    <p>
+      <strong>"Send a secret. "</strong>
+      "That copies a link to all that you've drawn since the glass was last cleaned. Whoever opens "
+      "it sees only fog, until they breathe."
+    </p>
     <shortcuts.Sheet commands={commands.keyed}/>
     <footer>
       <button class="primary" on.click={commands.close_help()}>"Back to the glass"</button>

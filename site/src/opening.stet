@@ -1,8 +1,24 @@
 // What happens by itself when the page opens.
+import widgets/toasts
+
 import ./car { unseen_finger }
 import ./doodles
+import ./message
 
-pub fn play() {
+pub fn read_link(fragment: Str) {
+  if fragment.is_empty() { return }
+  await until car.is_framed
+  match message.decode(fragment) {
+    some(strokes) => car.receive_message(message.fitted(strokes, car.frame))
+    none => toasts.show(
+      "This link's message can't be read. It may have been cut short.",
+      kind: :warning,
+      duration: 10s,
+    )
+  }
+}
+
+pub fn doodle() {
   await until car.is_framed
   car.leave_ghosts(doodles.left_behind(car.frame))
   for stroke in doodles.heart() {

@@ -1,0 +1,47 @@
+import ./finger { Tip }
+
+fn line(radius: F64, points: [(F64, F64)]) -> Stroke {
+  Stroke { radius, points: points.map(((x, y)) => Point(x, y)) }
+}
+
+type Coordinate = Int where -192 <= it < 832
+
+test "a drawing comes back from its link" (dashes: List<(Tip, Coordinate, Coordinate, Bool)>) {
+  strokes = dashes.map(
+    ((tip, x, y, is_dot)) => line(
+      tip.radius,
+      if is_dot {
+        [(F64(x), F64(y))]
+      } else {
+        [(F64(x), F64(y)), (F64(x / 2 * 2), F64(y / 8 * 8))]
+      },
+    )
+  )
+  match encode(strokes) {
+    some(text) => expect decode(text) == strokes
+    none => expect strokes.is_empty()
+  }
+}
+
+// Links that have been sent must go on working. This is 4, 192 and 193, in 4, 10 and 10 bits.
+expect encode([line(8.0, [(0.0, 1.0)])]) == "QwDB"
+
+test "text that isn't a drawing is refused" {
+  expect decode(each("", "QwD", "QwDBQ", "Qw B", "AAAA", "café")) is none
+}
+
+test "a drawing that would take too long is neither sent nor opened" {
+  crossings = List.filled_by(64, i => (F64(i % 2) * 640.0, 0.0))
+  expect encode([line(26.0, crossings[1..])]) is not none
+    and encode([line(26.0, crossings)]) is none
+  expect decode("QwDB".repeat(40_001)) is none
+}
+
+test "a wide drawing shrinks to fit a tall screen, and a dot is just centered" {
+  phone = Frame { width: 300.0, height: 640.0 }
+  [stroke] =
+    fitted([line(8.0, [(0.0, 100.0), (492.0, 200.0)])], phone) else panic("a stroke was lost")
+  expect stroke.radius.is_near(4.0, 1e-9)
+    and stroke.points[0].distance_to(Point(197.0, 295.0)) < 1e-9
+  expect fitted([line(8.0, [(5.0, 5.0)])], phone) == [line(8.0, [(320.0, 320.0)])]
+}

@@ -1,0 +1,47 @@
+import test_tabs { css, wait }
+
+import ./helpers { brightness, canvas, draw, open_car }
+import ./point { Point }
+import ./stroke { Stroke }
+
+with test_tabs
+
+test "a friend who opens the link sees only fog, until they breathe" {
+  sender = open_car()
+  draw(sender, [(100.0, 50.0), (100.0, 350.0)])
+  sender.click("Send as a secret")
+  link = sender.copied() else panic("nothing was copied")
+  sender.close()
+
+  // The line arrives in the middle of the glass.
+  tab = open_car("/#{link.cut('#').1 else ""}")
+  expect tab.texts(css(".hint p")) == ["Someone left you a message. Breathe on the glass."]
+  expect (brightness(tab, 305.0, 80.0) - brightness(tab, 320.0, 80.0)).abs() < 10
+  tab.click("Breathe")
+  wait(2s)
+  expect brightness(tab, 305.0, 80.0) - brightness(tab, 320.0, 80.0) > 25
+
+  // The page's own hidden word isn't there.
+  expect (brightness(tab, 64.0, 178.0) - brightness(tab, 53.0, 178.0)).abs() < 10
+}
+
+test "the link has just what the visitor has drawn since cleaning, and Undo brings that back" {
+  tab = open_car()
+  tab.click("Palm")
+  draw(tab, [(100.0, 50.0), (180.0, 50.0)])
+  tab.point_at(canvas(), 300.0, 300.0)
+  tab.click("Clean the glass")
+  tab.click("Send as a secret")
+  expect tab.is_visible("Draw your secret first.") and tab.copied() is none
+  tab.click("Undo")
+  tab.click("Send as a secret")
+  link = tab.copied() else panic("nothing was copied")
+  expect message.decode(link.cut('#').1 else "")
+    == [Stroke { radius: 26.0, points: [Point(100.0, 150.0), Point(180.0, 150.0)] }]
+}
+
+test "a damaged link says so, and the page opens as usual" {
+  tab = open_car("/#QwD")
+  expect tab.is_visible("This link's message can't be read. It may have been cut short.")
+  expect tab.texts(css(".hint p")) == ["Draw in the fog with your finger."]
+}

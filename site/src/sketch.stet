@@ -1,0 +1,27 @@
+// A record of what the visitor has drawn, from which a link is made.
+import ./point { Point }
+import ./stroke { Stroke }
+
+// Points that are closer together than this would only make the link longer.
+const least_spacing = 4.0
+
+pub type Sketch {
+  pub readonly strokes: List<Stroke> = [],
+  // For each finger that's down, the index of its stroke.
+  unfinished: Map<Int, Int> = Map(),
+}
+
+pub fn Sketch.new() -> Sketch { Sketch {} }
+
+pub fn Sketch.start(edit self, id: Int, radius: F64, at: Point) {
+  @unfinished[id] = @strokes.size
+  @strokes.push(Stroke { radius, points: [at] })
+}
+
+pub fn Sketch.extend(edit self, id: Int, to: Point) {
+  index = @unfinished.get(id) else return
+  edit points = @strokes[index].points
+  if points[points.size - 1].distance_to(to) >= least_spacing { points.push(to) }
+}
+
+pub fn Sketch.finish(edit self, id: Int) { _ = @unfinished.swap_remove(id) }
