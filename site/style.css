@@ -14,39 +14,6 @@ main {
   background: #08090d;
 }
 
-canvas {
-  grid-area: 1 / 1;
-  width: 100%;
-  height: 100%;
-  cursor: pointer;
-  touch-action: none;
-}
-
-/* The hint lies over the bottom of the canvas, and lets a finger draw through it. */
-.hint {
-  grid-area: 1 / 1;
-  place-self: end center;
-  padding: 0 2rem 4vmax;
-  pointer-events: none;
-  user-select: none;
-}
-
-.hint p {
-  margin: 0;
-  color: #f4f7ff;
-  font: italic clamp(1.1rem, 2vw, 1.6rem) / 1.3 var(--font-heading);
-  text-align: center;
-  text-shadow: 0 1px 0.6em #0a1024;
-  text-wrap: balance;
-  animation: condense 1.2s;
-}
-
-@keyframes condense {
-  from {
-    opacity: 0;
-  }
-}
-
 .toasts {
   --toasts-inset: 1.5rem 1.5rem auto auto;
 }
@@ -60,7 +27,7 @@ dialog strong {
 }
 
 @media (hover: none) {
-  dl.shortcuts {
+  .keys {
     display: none;
   }
 }

@@ -34,9 +34,6 @@ view Page() {
     }
   >
     <Picture/>
-    <div class="hint" role="status">
-      if car.hint is some(hint) { <p key={hint.name}>{hint.words}</p> }
-    </div>
     <Dashboard/>
     if commands.shows_help { <Help/> }
     <toasts.ToastList/>

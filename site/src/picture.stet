@@ -4,6 +4,7 @@ import browser
 import ./car
 import ./frame { Frame }
 import ./inside { ticks_per_second }
+import ./keyboard
 import ./paint/fog { Fog }
 import ./paint/painter { Painter }
 import ./point { Point }
@@ -20,17 +21,33 @@ const main_button = 0
 const right_button = 2
 
 pub view Picture() {
-  <canvas
-    id="picture"
-    role="img"
-    aria-label="A foggy windshield at night, with traffic lights behind it"
-    on.mount={await animate(element)}
-    on.pointerdown={touch(event)}
-    on.pointermove={follow(event)}
-    on.pointerup={car.lift(event.id)}
-    on.pointercancel={car.lift(event.id)}
-    on.contextmenu={event.prevent_default()}
-  ></canvas>
+  <div class="picture">
+    <canvas
+      id="picture"
+      role="application"
+      tabindex="0"
+      aria-label="A foggy windshield at night. To draw on it, hold Space and use the arrow keys."
+      on.mount={await animate(element)}
+      on.pointerdown={touch(event)}
+      on.pointermove={follow(event)}
+      on.pointerup={car.lift(event.id)}
+      on.pointercancel={car.lift(event.id)}
+      on.contextmenu={event.prevent_default()}
+      // A click mustn't focus the canvas, or the next shortcut would show the keyboard's finger.
+      on.mousedown={event.prevent_default()}
+      on.keydown={keyboard.hold(event)}
+      on.keyup={keyboard.release(event.key)}
+      on.blur={keyboard.release_all()}
+    ></canvas>
+    <div
+      class="fingertip"
+      style.left="{100.0 * keyboard.position.x}%"
+      style.top="{100.0 * keyboard.position.y}%"
+    ></div>
+    <div class="hint" role="status">
+      if car.hint is some(hint) { <p key={hint.name}>{hint.words}</p> }
+    </div>
+  </div>
 }
 
 // On a Mac, a click with Control held is a right click.

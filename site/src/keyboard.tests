@@ -1,0 +1,26 @@
+import test_tabs { BrowserTab, wait }
+
+import ./helpers { canvas, is_clear, open_car }
+
+with test_tabs
+
+fn hold_for(tab: BrowserTab, key: Str, time: Duration) {
+  tab.key_down(key)
+  wait(time)
+  tab.key_up(key)
+}
+
+// The finger starts at (160, 110), and goes 50 pixels in 400 ms.
+test "the arrow keys draw only while Space is held, and stop if the focus leaves" {
+  tab = open_car()
+  tab.focus(canvas())
+  hold_for(tab, "up", 400ms)
+  tab.key_down("space")
+  hold_for(tab, "left", 400ms)
+  tab.focus("Palm")
+  tab.focus(canvas())
+  hold_for(tab, "left", 400ms)
+  wait(200ms)
+  expect is_clear(tab, 135.0, 58.0)
+  expect not is_clear(tab, 160.0, 80.0) and not is_clear(tab, 75.0, 58.0)
+}
