@@ -3,6 +3,7 @@ import browser
 import widgets/shortcuts
 import widgets/toasts
 
+import ./audio
 import ./car
 import ./finger { Tip }
 import ./message
@@ -15,6 +16,7 @@ pub table Command  | label: Str          | keys: Str {
   clean            | "Clean the glass"   | "c"
   save_photo       | "Save a photo"      | "p"
   copy_link        | "Send as a secret"  | "l"
+  toggle_sound     | "Sound"             | "s"
   help             | "How it works"      | "?"
 }
 
@@ -34,6 +36,7 @@ pub fn run(command: Command) {
     :clean => clean()
     :save_photo => save_photo()
     :copy_link => copy_link()
+    :toggle_sound => audio.toggle()
     :help => @shows_help = true
   }
 }

@@ -56,3 +56,12 @@ test "keys step through the switches, once for each press, and open the help" {
   tab.click("Back to the glass")
   expect not tab.is_visible(role(:dialog))
 }
+
+test "sound starts off, and can be switched on and off again and again" {
+  tab = open_car()
+  for is_on in ["false", "true", "false", "true"] {
+    expect tab.attribute("Sound", "aria-pressed") == is_on
+    tab.click("Sound")
+    wait(100ms)
+  }
+}

@@ -1,6 +1,7 @@
 // The controls below the windshield.
 import icons { Icon }
 
+import ./audio
 import ./car
 import ./commands { Command }
 import ./finger { Tip }
@@ -20,6 +21,9 @@ pub view Dashboard() {
       <Tool command={:clean}><Icon name={icons.spray_can}/></Tool>
       <Tool command={:save_photo}><Icon name={icons.camera}/></Tool>
       <Tool command={:copy_link}><Icon name={icons.send}/></Tool>
+      <Tool command={:toggle_sound} aria-pressed={audio.is_on}>
+        <Icon name={if audio.is_on { icons.volume_2 } else { icons.volume_x }}/>
+      </Tool>
       <Tool command={:help}><Icon name={icons.info}/></Tool>
     </div>
   </footer>

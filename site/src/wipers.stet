@@ -32,6 +32,9 @@ pub fn Wipers.tick(edit self) {
 
 pub fn Wipers.is_parked(self) -> Bool { @progress == 0.0 }
 
+// How fast the blades are moving, from 0 at either end of their arc to 1 in the middle.
+pub fn Wipers.pace(self) -> F64 { (tau * @progress).sin().abs() }
+
 pub fn Wipers.blades(self, frame: Frame) -> List<Blade> {
   angle = widest_angle * (1.0 - (tau * @progress).cos()) / 2.0
   direction = Point(angle.cos(), -angle.sin())
