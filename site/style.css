@@ -18,16 +18,13 @@ main {
   --toasts-inset: 1.5rem 1.5rem auto auto;
 }
 
-dialog h2 {
-  font: italic 400 1.6rem/1.2 var(--font-heading);
+.toast,
+dialog {
+  border-color: #ffffff1f;
+  background: #10131f;
 }
 
-dialog strong {
-  color: #ffbe6b;
-}
-
-@media (hover: none) {
-  .keys {
-    display: none;
-  }
+dialog {
+  width: min(38rem, 100vw - 2rem);
+  max-width: none;
 }

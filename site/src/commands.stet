@@ -17,7 +17,7 @@ pub table Command  | label: Str          | keys: Str {
   save_photo       | "Save a photo"      | "p"
   copy_link        | "Send as a secret"  | "l"
   toggle_sound     | "Sound"             | "s"
-  help             | "How it works"      | "?"
+  help             | "Help"              | "?"
 }
 
 pub live keyed = Command.all.map(command => shortcuts.Command {

@@ -89,12 +89,32 @@ fieldset button[aria-pressed="true"] {
 }
 
 .tools button {
-  width: min(2.8rem, 11vw);
+  display: grid;
+  place-content: center;
+  justify-items: center;
+  gap: 0.2rem;
+  width: min(3.2rem, 11vw);
   min-width: 0;
   height: 2.8rem;
-  border-radius: 2rem;
+  border-radius: 0.7rem;
   color: #9aa6c2;
-  font-size: 1.15rem;
+  font-size: 0.68rem;
+  line-height: 1;
+}
+
+.tools :global(svg) {
+  width: 1.2rem;
+  height: 1.2rem;
+}
+
+.tools button[aria-pressed="true"] {
+  color: #ffbe6b;
+}
+
+@media (hover: hover) {
+  button.plain:hover:not([aria-pressed="true"]) {
+    color: #f4f7ff;
+  }
 }
 
 @media (width < 62rem) {
@@ -133,5 +153,29 @@ fieldset button[aria-pressed="true"] {
   .breathe {
     padding-inline: 2.4vw;
     font-size: 0.9rem;
+  }
+}
+
+/* A phone on its side has room for only one row. */
+@media (height < 30rem) and (width >= 40rem) {
+  footer {
+    display: flex;
+    justify-content: space-between;
+    gap: 0.5rem;
+    padding: 0 0.75rem 0.4rem;
+  }
+
+  h1 {
+    position: absolute;
+    clip-path: inset(50%);
+  }
+
+  .controls {
+    gap: 0.5rem;
+  }
+
+  fieldset button,
+  .tools button {
+    width: min(3rem, 6.2vw);
   }
 }

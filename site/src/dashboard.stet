@@ -18,20 +18,20 @@ pub view Dashboard() {
       <WiperSwitch/>
     </div>
     <div class="tools">
-      <Tool command={:clean}><Icon name={icons.spray_can}/></Tool>
-      <Tool command={:save_photo}><Icon name={icons.camera}/></Tool>
-      <Tool command={:copy_link}><Icon name={icons.send}/></Tool>
-      <Tool command={:toggle_sound} aria-pressed={audio.is_on}>
+      <Tool command={:clean} caption="Clean"><Icon name={icons.spray_can}/></Tool>
+      <Tool command={:save_photo} caption="Photo"><Icon name={icons.camera}/></Tool>
+      <Tool command={:copy_link} caption="Send"><Icon name={icons.send}/></Tool>
+      <Tool command={:toggle_sound} caption="Sound" aria-pressed={audio.is_on}>
         <Icon name={if audio.is_on { icons.volume_2 } else { icons.volume_x }}/>
       </Tool>
-      <Tool command={:help}><Icon name={icons.info}/></Tool>
+      <Tool command={:help} caption="Help"><Icon name={icons.info}/></Tool>
     </div>
   </footer>
 }
 
-view Tool(command: Command, children: view(), ...button) {
+view Tool(command: Command, caption: Str, children: view(), ...button) {
   <button
-    class="ghost icon"
+    class="plain"
     aria-label={command.label}
     data-tip={command.label}
     data-tip-keys={command.keys.upper_ascii()}
@@ -39,6 +39,7 @@ view Tool(command: Command, children: view(), ...button) {
     ...
   >
     children()
+    {caption}
   </button>
 }
 
@@ -53,7 +54,7 @@ view TipChoice() {
         aria-pressed={tip == car.tip}
         on.click={car.choose_tip(tip)}
       >
-        <span class="dot" style.width="{4.0 * tip.radius.sqrt()}px"></span>
+        <span class="dot" style.width="{(4.0 * tip.radius.sqrt()).round()}px"></span>
       </button>
     }
   </fieldset>

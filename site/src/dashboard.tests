@@ -59,9 +59,12 @@ test "the wipers pass behind a drawing, and leave it and the fog as they were" {
   }
 }
 
-test "the controls fit a small phone" {
+test "the controls fit a small phone either way up, and leave most of it to the glass" {
   tab = open_car()
-  tab.resize(320, 568)
-  expect not tab.overflows_horizontally(css("html"))
-    and not tab.overflows_horizontally(css("footer"))
+  for (width, height) in [(320, 568), (640, 340)] {
+    tab.resize(width, height)
+    expect not tab.overflows_horizontally(css("html"))
+    expect not tab.overflows_horizontally(css("footer"))
+    expect tab.bounding_box(canvas()).height > 0.72 * F64(height)
+  }
 }

@@ -6,7 +6,7 @@ import ./commands
 
 pub view Help() {
   <dialog.Dialog aria-label="How the glass works" on.close={commands.close_help()}>
-    <h2>"How the glass works"</h2>
+    <h2 tabindex="-1" autofocus>"How the glass works"</h2>
     <p>
       <strong>"Draw. "</strong>
       "Your finger pushes the mist aside as beads. They merge, and one that outweighs the grip of "

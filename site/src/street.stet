@@ -46,7 +46,33 @@ pub fn Place.light(self, hue: Hue, strength: F64, width: F64 = 0.2, glow: F64 = 
 }
 
 // Returns the lights that never move or change.
-pub fn steady_lights() -> List<Light> { windows() + shop_signs() + street_lamps() + festoons() }
+pub fn steady_lights() -> List<Light> {
+  towers() + puddles() + windows() + shop_signs() + street_lamps() + festoons()
+}
+
+// These two fill the top and the bottom of a tall window.
+fn towers() -> List<Light> {
+  List.filled_by(46, i => {
+    place = Place(blend(-40.0, 40.0, scatter(i, 41)), blend(51.0, 72.0, scatter(i, 42)), 80.0)
+    place.light(
+      [Hue.warm, Hue.cyan, Hue.sodium][i % 3],
+      blend(0.08, 0.35, scatter(i, 43)),
+      width: 2.0 * scatter(i, 44),
+    )
+  })
+}
+
+fn puddles() -> List<Light> {
+  List.filled_by(44, i => {
+    place = Place(blend(-1.7, 1.7, scatter(i, 51)), 0.0, blend(2.1, 4.4, scatter(i, 52)))
+    place.light(
+      [Hue.sodium, Hue.pink, Hue.warm, Hue.cyan][i % 4],
+      blend(0.06, 0.26, scatter(i, 53)),
+      width: 0.1 * scatter(i, 54),
+      glow: 0.5,
+    )
+  })
+}
 
 fn windows() -> List<Light> {
   List.filled_by(190, i => {

@@ -37,7 +37,7 @@ pub fn paint_cabin(layer: Layer) {
   pen.stroke_style = "#8fa6d640"
   pen.line_width = 0.6
   pen.stroke()
-  paint_mirror(pen, frame.at(0.5, 0.0))
+  paint_mirror(pen, frame)
   paint_vignette(pen, frame)
 }
 
@@ -68,10 +68,14 @@ fn trace_opening(pen: Pen, frame: Frame) {
   pen.close_path()
 }
 
-fn paint_mirror(pen: Pen, mount: Point) {
-  center = mount.below(23.0)
-  stroke_lines(pen, [mount, center], 13.0, "#07080d")
+// It's smaller in a shallow window, where it would hide too much.
+fn paint_mirror(pen: Pen, frame: Frame) {
+  (mount, scale) = (frame.at(0.5, 0.0), min(frame.height / 360.0, 1.0))
   pen.save()
+  pen.translate(mount.x, mount.y)
+  pen.scale(scale, scale)
+  center = Point(0.0, 23.0)
+  stroke_lines(pen, [Point(0.0, 0.0), center], 13.0, "#07080d")
   pen.begin_path()
   pen.round_rect(center.x - 54.0, center.y - 13.0, 108.0, 27.0, [8.0, 8.0, 15.0, 15.0])
   pen.line_width = 6.0
