@@ -10,6 +10,10 @@ pub fn Beads.new() -> Beads { Beads { all: [] } }
 
 pub spec fn Beads.water(self) -> Int { @all.sum(bead => bead.water) }
 
+spec fn has_bead_at(beads: [Bead], at: Point) -> Bool {
+  any bead in beads { identical(bead.at, at) }
+}
+
 // Puts a bead on the glass, where it merges with any that it touches. It grows as it does so, and
 // may then reach others.
 pub fn Beads.add(edit self, bead: Bead) {
@@ -18,9 +22,16 @@ pub fn Beads.add(edit self, bead: Bead) {
   // The new bead comes last, and is left touching no other.
   claim @all.last() is some(last) and every i in 0..@all.size - 1 { not @all[i].touches(last) }
 
+  // Merging never shifts a bead to a place where there was none.
+  claim every after in @all {
+    identical(after.at, bead.at) or has_bead_at(old @all, after.at)
+  }
+
   var merged = bead
   while @all.find_where(other => other.touches(merged)) is some(index) {
     invariant @water() + merged.water == old @water() + bead.water
+    invariant identical(merged.at, bead.at) or has_bead_at(old @all, merged.at)
+    invariant every other in @all { has_bead_at(old @all, other.at) }
 
     merged = merged.merged_with(@all.swap_remove(index))
   }

@@ -40,3 +40,13 @@ test "however beads land, none overlap and no water is lost" (drops: List<(u8, u
 test "the water of a whole windshield in one bead doesn't reach across the picture" {
   expect in_a_row([(0.0, 50_000_000), (8.0, 100)]).all.size == 2
 }
+
+test "beads dry up where they are, and a crowd of them dries faster" {
+  var few = in_a_row([(0.0, 12), (5.0, 100)])
+  few.evaporate()
+  expect contents(few) == [(5.0, 88)]
+
+  var crowd = in_a_row(List.filled_by(900, i => (5.0 * F64(i), Water(200))))
+  crowd.evaporate()
+  expect contents(crowd) == List.filled_by(900, i => (5.0 * F64(i), 88))
+}

@@ -48,3 +48,9 @@ test "a finger sweeps up a bead that's in its way" {
   finger.drag(edit glass, Point(120.0, 100.0))
   expect glass.beads.all.all(bead => (bead.at.y - 100.0).abs() > 8.0)
 }
+
+test "a hand that creeps along, half a cell at a time, still draws and leaves heavy beads" {
+  glass = drawn(List.filled_by(300, i => Point(20.0 + F64(i) / 2.0, 50.0 + F64(i / 3) / 2.0)))
+  for x in 20..168 { expect mist_at(glass, F64(x), 50.0 + F64(x - 20) / 3.0) == 0 }
+  expect glass.beads.all.count(bead => bead.water > 60_000) >= 2
+}

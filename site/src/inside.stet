@@ -24,17 +24,28 @@ pub type Inside {
 
 pub fn Inside.new(side: Side) -> Inside { Inside { glass: Glass(side) } }
 
+// This counts the mist, the beads, and what the fingers are pushing along.
+spec fn Inside.water(self) -> Int {
+  @glass.water() + @fingers.values().sum(finger => finger.load)
+}
+
 // If that finger is already down, because its lift was never heard, it's lifted first.
 pub fn Inside.press(edit self, id: Int, tip: Tip, at: Point) {
+  claim @water() == old @water()
+
   @lift(id)
   @fingers[id] = Finger.press(edit @glass, tip, at)
 }
 
 pub fn Inside.drag(edit self, id: Int, to: Point) {
+  claim @water() == old @water()
+
   if edit @fingers.get(id) is some(finger) { finger.drag(edit @glass, to) }
 }
 
 pub fn Inside.lift(edit self, id: Int) {
+  claim @water() == old @water() and not @fingers.has(id)
+
   var finger = @fingers.swap_remove(id) else return
   finger.lift(edit @glass)
 }

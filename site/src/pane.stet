@@ -134,6 +134,9 @@ fn breath_held(smudge: u8) -> u8 {
 // Lets a row dry a little, and moves its mist toward the resting level. `turn` counts the row's
 // earlier turns, since the slower changes skip most of them.
 pub fn Pane.air_row(edit self, row: Int, turn: Int) {
+  // No ghost is ever lost to time.
+  claim every cell, smudge in old @smudge { @smudge[cell] >= min(smudge, faintest_smudge) }
+
   (mist_returns, smudge_fades) = (turn % 5 == 0, turn % 12 == 0)
   for cell in row * @side..(row + 1) * @side {
     if @wetness[cell] > 0 { @wetness[cell] -= 1 }
