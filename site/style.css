@@ -9,7 +9,7 @@
 
 main {
   display: grid;
-  grid-template: minmax(0, 1fr) auto / minmax(0, 1fr);
+  grid-template: minmax(6rem, 1fr) auto / minmax(0, 1fr);
   height: 100dvh;
   background: #08090d;
 }

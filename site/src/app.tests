@@ -27,3 +27,16 @@ test "the page draws a heart, and hides a word that only breath shows" {
   wait(2s)
   expect brightness(tab, 64.0, 178.0) - brightness(tab, 53.0, 178.0) > 25
 }
+
+test "the page survives random use, and a window that's squashed in mid stroke" {
+  tab = open_car()
+  tab.point_at(css("canvas"), 100.0, 30.0)
+  tab.pointer_down()
+  tab.resize(640, 50)
+  wait(200ms)
+  tab.point_at(css("canvas"), 200.0, 40.0)
+  tab.pointer_up()
+  tab.resize(640, 560)
+  tab.run_random_steps(15)
+  expect tab.is_visible(css("canvas"))
+}
