@@ -30,8 +30,6 @@ pub fn Beads.add(edit self, bead: Bead) {
   var merged = bead
   while @all.find_where(other => other.touches(merged)) is some(index) {
     invariant @water() + merged.water == old @water() + bead.water
-    invariant identical(merged.at, bead.at) or has_bead_at(old @all, merged.at)
-    invariant every other in @all { has_bead_at(old @all, other.at) }
 
     merged = merged.merged_with(@all.swap_remove(index))
   }

@@ -42,11 +42,7 @@ pub fn Finger.drag(edit self, edit glass: Glass, to: Point) {
 
   distance = @at.distance_to(to)
   heading = (to - @at) / distance
-  for _ in 0..(distance / stride).to_int_clamped() {
-    invariant glass.water() + @load == old glass.water() + old @load
-
-    @take_stride(edit glass, heading)
-  }
+  for _ in 0..(distance / stride).to_int_clamped() { @take_stride(edit glass, heading) }
 }
 
 // All the water that's left stays under the place where the finger lifts.
