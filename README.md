@@ -36,7 +36,7 @@ drying do change the total, and are only tested.
 
 **A bead runs only once it outweighs the grip of the glass beneath it.** It's proved that the beads
 chosen to run at each tick are exactly those that outweigh their grip, that the step which moves a
-bead leaves any other where it is, and that merging never shifts a bead to a place where there was
+bead leaves a held one where it is, and that merging never shifts a bead to a place where there was
 none. Grip is read from the glass just under the bead's lower edge, and its formula is proved to be
 less for wetter glass. The code and the claims share the lookup of that place, which is only
 tested. It's also only tested that a heavy bead really goes downhill, and prefers a wet track.
