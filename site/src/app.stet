@@ -7,8 +7,22 @@ import ./car
 import ./commands
 import ./dashboard { Dashboard }
 import ./help { Help }
+import ./inside { Inside }
 import ./opening
 import ./picture { Picture }
+import ./windshield { Windshield }
+
+// A drawing goes only by time, breath or cleaning. These claims cover every handler and task, and
+// leave the wipers no way round those in car.stet and commands.stet. Time has just one way in.
+claim never uses Inside.tick except [Windshield.tick]
+claim never uses Windshield.tick except [car.tick]
+claim never uses car.tick except [picture.catch_up]
+
+// The glass is swapped for another only by Clean, by its Undo, or by opening a link.
+claim never uses Inside.new except [Windshield.new, car.clean]
+claim never uses car.clean except [commands.clean, opening.read_link]
+claim never uses car.restore except [commands.clean]
+claim never uses commands.clean except [commands.run]
 
 task read_link {
   restart on router.fragment()

@@ -5,7 +5,7 @@ import ./inside { Inside }
 import ./point { Point }
 import ./sketch { Sketch }
 import ./stroke { Stroke }
-import ./windshield { Windshield }
+import ./windshield { Windshield, ticked_alone }
 import ./wipers { Speed }
 
 const puff_reach = 80.0
@@ -91,6 +91,17 @@ pub fn restore(drawing: Drawing) {
   (@windshield.inside, @sketch) = (drawing.inside, drawing.sketch)
 }
 
-pub fn set_wipers(speed: Speed) { @windshield.set_wipers(speed) }
+pub fn set_wipers(speed: Speed) {
+  claim @windshield.outside.wipers.speed == speed
+  claim identical(@windshield.inside, old @windshield.inside) and identical(@sketch, old @sketch)
 
-pub fn tick() { @windshield.tick(@frame) }
+  @windshield.set_wipers(speed)
+}
+
+pub fn tick() {
+  // The inside ages by just one tick, whatever the wipers are doing.
+  claim identical(@windshield.inside, ticked_alone(old @windshield.inside))
+  claim identical(@sketch, old @sketch)
+
+  @windshield.tick(@frame)
+}

@@ -29,6 +29,12 @@ pub live keyed = Command.all.map(command => shortcuts.Command {
 pub var shows_help = false
 
 pub fn run(command: Command) {
+  // The wipers' key leaves the drawing alone.
+  claim if command == :next_wiper_speed {
+    identical(car.windshield.inside, old car.windshield.inside)
+      and identical(car.sketch, old car.sketch)
+  }
+
   match command {
     :breathe => car.breathe()
     :next_tip => car.choose_tip(Tip.all[(Int(car.tip) + 1) % Tip.all.size])

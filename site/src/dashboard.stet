@@ -5,6 +5,7 @@ import ./audio
 import ./car
 import ./commands { Command }
 import ./finger { Tip }
+import ./inside { Inside }
 import ./wipers { Speed }
 
 pub view Dashboard() {
@@ -61,6 +62,10 @@ view TipChoice() {
 }
 
 view WiperSwitch() {
+  // These buttons neither clean the glass nor fog it.
+  claim never uses car.clean
+  claim never uses Inside.breathe
+
   <fieldset>
     <legend>"Wipers"</legend>
     for speed in Speed.all {

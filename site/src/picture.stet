@@ -88,6 +88,9 @@ fn animate(canvas: HTMLCanvasElement) {
 // Runs the ticks that are due, and returns the time that they reach. Rounding to the nearest tick
 // gives a 60 Hz screen one in every frame, even though its frames are a little uneven.
 fn catch_up(from: F64, to: F64) -> F64 {
+  // How many there are depends on nothing but the clock.
+  claim car.tick.calls.size == max(((to - from) / tick_ms).round().to_int_clamped(), 0)
+
   ticks = ((to - from) / tick_ms).round()
   for _ in 0..ticks.to_int_clamped() { car.tick() }
   from + ticks * tick_ms

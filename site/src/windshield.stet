@@ -24,7 +24,8 @@ pub fn Windshield.tick(edit self, frame: Frame) {
   @outside.tick(frame)
 }
 
-fn ticked_alone(take inside: Inside) -> Inside {
+// Returns the inside as it would be a tick later, in a car with no wipers. It's only for claims.
+pub fn ticked_alone(take inside: Inside) -> Inside {
   inside.tick()
   inside
 }
