@@ -17,6 +17,21 @@ test "one quick move clears an unbroken line, as wide as the tip" {
   }
 }
 
+test "every tip leaves a ghost wherever it clears the mist, and nowhere else" {
+  tip = each(Tip.little_finger, Tip.finger, Tip.palm)
+  var glass = drawn([Point(30.0, 40.0), Point(70.0, 60.0)], tip: tip)
+  before = copy glass.pane.mist
+  for turn in 0..800 {
+    for row in 35..65 { glass.pane.air_row(row, turn) }
+  }
+
+  for _ in 0..40 { glass.pane.fog(Point(100.0, 50.0), 400.0) }
+  for cell in 35 * 200..65 * 200 {
+    if before[cell] == 0 { expect glass.pane.mist[cell] < 170 }
+    if before[cell] == 160 { expect glass.pane.mist[cell] > 200 }
+  }
+}
+
 test "a tap leaves all of its water in one bead, just below" {
   glass = drawn([Point(50.0, 50.0), Point(50.0, 50.0)])
   cleared = glass.pane.mist.sum(mist => 160 - Int(mist))

@@ -21,6 +21,8 @@ pub type Inside {
   pub readonly breaths: List<Breath> = [],
   ticks: Int = 0,
 }
+  // Nothing that happens in the car erases a ghost.
+  claim every method { @glass.pane.has_the_ghosts_of(old @glass.pane) }
 
 pub fn Inside.new(side: Side) -> Inside { Inside { glass: Glass(side) } }
 

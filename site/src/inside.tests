@@ -43,6 +43,21 @@ test "a drawing lasts for a minute, is gone in four, and comes back with a breat
   expect inside.breaths.is_empty()
 }
 
+test "a ghost comes back whole where a drip has run across it" {
+  var inside = Inside(60)
+  inside.leave_ghost(Stroke { radius: 4.0, points: [Point(0.0, 30.0), Point(60.0, 30.0)] })
+  inside.glass.beads.add(Bead { at: Point(30.0, 10.0), water: 150_000 })
+  pass(edit inside, 5)
+  row = List.filled_by(60, x => F64(x))
+
+  // In five seconds, a track gets back four units of mist at most.
+  expect row.any(x => mist_at(inside, x, 30.0) <= 4)
+
+  inside.breathe(Point(30.0, 30.0), 80.0)
+  pass(edit inside, 2)
+  expect row.all(x => mist_at(inside, x, 30.0) <= 160 and mist_at(inside, x, 20.0) > 240)
+}
+
 test "breath fattens a bead until it runs, and leaves alone one that's out of its reach" {
   var inside = Inside(100)
   (near, far) = (Point(20.0, 20.0), Point(80.0, 20.0))

@@ -22,6 +22,10 @@ pub type Pane {
   // The specks and scratches that beads catch on.
   roughness: List<u8>,
 }
+  claim every method { @has_the_ghosts_of(old self) }
+
+  // Only a finger adds oil, and only time fades it. Drips and breath leave it just as it was.
+  claim every method except [smear, air_row] { @smudge == old @smudge }
 
 pub fn Pane.new(side: Side) -> Pane {
   cells = side * side
@@ -38,6 +42,12 @@ pub fn Pane.new(side: Side) -> Pane {
 }
 
 pub spec fn Pane.water(self) -> Int { @mist.sum(mist => Int(mist)) }
+
+// Every smudge is still there, though a fresh one may have faded.
+pub spec fn Pane.has_the_ghosts_of(self, earlier: Pane) -> Bool {
+  @side == earlier.side and @smudge.size == earlier.smudge.size
+    and every cell, smudge in earlier.smudge { @smudge[cell] >= min(smudge, faintest_smudge) }
+}
 
 // Returns the index of the cell that's nearest to a point.
 pub fn Pane.cell_at(self, point: Point) -> Int {
@@ -85,7 +95,7 @@ pub fn Pane.wipe(edit self, center: Point, radius: F64) -> Water {
 
 // Leaves a finger's oil on a disc.
 pub fn Pane.smear(edit self, center: Point, radius: F64) {
-  claim @mist == old @mist
+  claim @mist == old @mist and @wetness == old @wetness
 
   patch = @patch_around(center, radius)
   for row in patch.top..patch.bottom {
@@ -98,6 +108,13 @@ pub fn Pane.smear(edit self, center: Point, radius: F64) {
 
 // Thickens the mist on a disc by a moment's worth of breath, which is weaker toward its edge.
 pub fn Pane.fog(edit self, center: Point, radius: F64) {
+  // No amount of breath whites out a ghost.
+  claim every cell, before in old @mist {
+    if @smudge.get(cell) is some(smudge) and smudge >= faintest_smudge {
+      @mist[cell] <= max(before, 190)
+    }
+  }
+
   patch = @patch_around(center, radius)
   for row in patch.top..patch.bottom {
     (start, end) = (row * @side + patch.left, row * @side + patch.right)
@@ -113,6 +130,9 @@ pub fn Pane.fog(edit self, center: Point, radius: F64) {
 // `first` is where the row's first cell is, measured from the center of the breath.
 fn fog_row(edit mist: [u8], smudge: [u8], first: Point, radius: F64) {
   require mist.size == smudge.size
+
+  // Breath never thins the mist, or thickens it past what the glass there can hold.
+  claim every i, before in old mist { before <= mist[i] <= max(before, breath_held(smudge[i])) }
 
   falloff = 1.0 / (radius * radius)
   for i in 0..mist.size {
