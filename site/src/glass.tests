@@ -46,6 +46,17 @@ test "a bead that dry glass would hold runs on wet glass, and stops where that e
   expect start.y + 2.0 < heaviest(wet).at.y < 40.0
 }
 
+// The bead's center is in row 10, and its lower edge in row 13.
+test "only the glass just under a bead's lower edge decides whether it runs" {
+  beneath = Point(40.5, 14.5)
+  wet_spot =
+    each(beneath, Point(40.5, 10.5), Point(40.5, 5.5), Point(40.5, 17.5), Point(43.5, 14.5))
+  var glass = with_bead(start, 43_000)
+  _ = glass.pane.wipe(wet_spot, 1.2)
+  _ = run_for(edit glass, 1)
+  expect (heaviest(glass).at != start) == (wet_spot == beneath)
+}
+
 test "a drip veers into a wet track on either side, and follows it" {
   track_x = start.x + each(-6.0, 6.0)
   var glass = with_bead(start, 110_000)

@@ -45,12 +45,17 @@ pub spec fn Pane.water(self) -> Int { @mist.sum(mist => Int(mist)) }
 
 // Every smudge is still there, though a fresh one may have faded.
 pub spec fn Pane.has_the_ghosts_of(self, earlier: Pane) -> Bool {
-  @side == earlier.side and @smudge.size == earlier.smudge.size
+  @side == earlier.side
+    and @smudge.size == earlier.smudge.size
     and every cell, smudge in earlier.smudge { @smudge[cell] >= min(smudge, faintest_smudge) }
 }
 
 // Returns the index of the cell that's nearest to a point.
 pub fn Pane.cell_at(self, point: Point) -> Int {
+  claim 0 <= result < @side * @side
+  claim if 0.0 <= point.x < F64(@side) { F64(result % @side) <= point.x < F64(result % @side + 1) }
+  claim if 0.0 <= point.y < F64(@side) { F64(result / @side) <= point.y < F64(result / @side + 1) }
+
   point.y.to_int_clamped(0, @side - 1) * @side + point.x.to_int_clamped(0, @side - 1)
 }
 
@@ -59,6 +64,13 @@ pub fn Pane.wetness_at(self, point: Point) -> F64 { F64(@wetness[@cell_at(point)
 
 // Returns the most water that the glass can hold still at a point.
 pub fn Pane.grip_at(self, point: Point) -> Int {
+  claim @roughness.get(@cell_at(point)) is some(roughness)
+    and @wetness.get(@cell_at(point)) is some(wetness)
+    and result == grip(roughness, wetness)
+
+  // All glass holds a small bead, and none holds a large one.
+  claim 15_000 < result < 80_000
+
   cell = @cell_at(point)
   grip(@roughness[cell], @wetness[cell])
 }

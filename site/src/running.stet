@@ -11,8 +11,10 @@ pub fn excess_weight(bead: Bead, pane: Pane) -> Int {
   bead.water - pane.grip_at(bead.foot())
 }
 
+// The glass beneath a bead is one cell below its lower edge. This says so for itself, and doesn't
+// call `Bead.foot`, so that a slip there breaks a proof.
 pub spec fn outweighs_grip(bead: Bead, pane: Pane) -> Bool {
-  bead.water > pane.grip_at(bead.foot())
+  bead.water > pane.grip_at(Point { x: bead.at.x, y: bead.at.y + (bead.radius() + 1.0) })
 }
 
 // Returns the bead as it is a tick later. This is the only code that moves one.
