@@ -14,6 +14,19 @@ spec fn has_bead_at(beads: [Bead], at: Point) -> Bool {
   any bead in beads { identical(bead.at, at) }
 }
 
+// `stages` has a bead as it lands, and again after it has swallowed each of the others in turn. It
+// swallows only what it's touching, and the two end up where the heavier was.
+spec fn is_chain_of_merges(stages: [Bead], swallowed: [Bead]) -> Bool {
+  stages.size == swallowed.size + 1 and every i, other in swallowed {
+    other.touches(stages[i])
+      and stages[i + 1].water == stages[i].water + other.water
+      and identical(
+        stages[i + 1].at,
+        if stages[i].water >= other.water { stages[i].at } else { other.at },
+      )
+  }
+}
+
 // Puts a bead on the glass, where it merges with any that it touches. It grows as it does so, and
 // may then reach others.
 pub fn Beads.add(edit self, bead: Bead) {
@@ -22,15 +35,32 @@ pub fn Beads.add(edit self, bead: Bead) {
   // The new bead comes last, and is left touching no other.
   claim @all.last() is some(last) and every i in 0..@all.size - 1 { not @all[i].touches(last) }
 
+  // It holds exactly the sum of the beads that merged, and every other bead is just as it was.
+  claim @all.last() is some(last) and any swallowed: List<Bead> {
+    last.water == bead.water + swallowed.sum(other => other.water)
+      and is_permutation(old @all, @all[..@all.size - 1] + swallowed)
+      and any stages: List<Bead> {
+        is_chain_of_merges(stages + [last], swallowed) and identical((stages + [last])[0], bead)
+      }
+  }
+
   // Merging never shifts a bead to a place where there was none.
   claim every after in @all {
     identical(after.at, bead.at) or has_bead_at(old @all, after.at)
   }
 
   var merged = bead
+  spec var stages: List<Bead> = []
+  spec var swallowed: List<Bead> = []
   while @all.find_where(other => other.touches(merged)) is some(index) {
     invariant @water() + merged.water == old @water() + bead.water
+    invariant merged.water == bead.water + swallowed.sum(other => other.water)
+    invariant is_permutation(old @all, @all + swallowed)
+    invariant is_chain_of_merges(stages + [merged], swallowed)
+      and identical((stages + [merged])[0], bead)
 
+    spec stages = stages + [merged]
+    spec swallowed = swallowed + [@all[index]]
     merged = merged.merged_with(@all.swap_remove(index))
   }
 

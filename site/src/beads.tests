@@ -25,6 +25,11 @@ test "a merged bead swallows a neighbor that neither half could reach" {
   expect contents(in_a_row([(0.0, 22_500), (3.5, 101), (-1.0, 22_000)])) == [(0.0, 44_601)]
 }
 
+test "a chain of merges leaves the beads on either side of it as they were" {
+  beads = in_a_row([(-9.0, 7), (0.0, 22_500), (9.0, 30), (3.5, 101), (-1.0, 22_000)])
+  expect contents(beads).sorted_by(bead => bead.1) == [(-9.0, 7), (9.0, 30), (0.0, 44_601)]
+}
+
 test "picking up takes only the beads within reach" {
   var beads = in_a_row([(0.0, 100), (5.0, 20), (10.0, 3)])
   picked = beads.pick_up(Point(2.0, 0.0), 4.0)
