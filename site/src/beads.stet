@@ -5,6 +5,10 @@ import ./point { Point }
 import ./running { excess_weight, outweighs_grip }
 
 pub type Beads { pub readonly all: List<Bead> }
+  // Only `add` puts a bead in a new place. So breath, drying and picking up never move one.
+  claim every method except [add] {
+    every after in @all { has_bead_at(old @all, after.at) }
+  }
 
 pub fn Beads.new() -> Beads { Beads { all: [] } }
 
@@ -67,13 +71,22 @@ pub fn Beads.add(edit self, bead: Bead) {
   @all.push(merged)
 }
 
+spec fn outside_circle(beads: [Bead], center: Point, radius: F64) -> [Bead] {
+  beads.filter(bead => not (bead.at.distance_to(center) < radius))
+}
+
 // Removes the beads whose centers are within a circle, and returns their water.
 pub fn Beads.pick_up(edit self, center: Point, radius: F64) -> Water {
   claim @water() + result == old @water()
+  claim is_permutation(@all, outside_circle(old @all, center, radius))
 
   var water: Water = 0
   while @all.find_where(bead => bead.at.distance_to(center) < radius) is some(index) {
     invariant @water() + water == old @water()
+    invariant is_permutation(
+      outside_circle(@all, center, radius),
+      outside_circle(old @all, center, radius),
+    )
 
     water += @all.swap_remove(index).water
   }
@@ -98,14 +111,29 @@ pub fn Beads.take_runners(edit self, pane: Pane) -> List<Bead> {
 
 // Condenses breath on the beads in a ring. They may then touch, or be heavy enough to run.
 pub fn Beads.feed(edit self, center: Point, inner: F64, outer: F64) {
+  // Each bead in the ring gains a quarter, however small it is, and no water is lost.
+  spec in_ring = (old @all).filter(bead => inner <= bead.at.distance_to(center) < outer)
+  claim @water() == old @water() + in_ring.sum(bead => bead.water / 4)
+
   fed = @all.filter(bead => inner <= bead.at.distance_to(center) < outer)
   @all.retain(bead => not (inner <= bead.at.distance_to(center) < outer))
-  for bead in fed { @add(Bead { ..bead, water: bead.water + bead.water / 4 }) }
+  for i, bead in fed {
+    invariant @water() + fed[i..].sum(waiting => waiting.water)
+      == old @water() + fed[..i].sum(done => done.water / 4)
+
+    @add(Bead { ..bead, water: bead.water + bead.water / 4 })
+  }
 }
 
 // Takes a little water from each bead, and removes those that have dried up. A crowd of them dries
 // faster, which keeps their number down however long someone scribbles.
 pub fn Beads.evaporate(edit self) {
+  spec lost = 12 + max((old @all).size - 800, 0)
+  claim identical(
+    @all.map(bead => (bead.at, bead.water + lost)),
+    (old @all).filter(bead => bead.water > lost).map(bead => (bead.at, bead.water)),
+  )
+
   loss = 12 + max(@all.size - 800, 0)
   @all.retain(bead => bead.water > loss)
   for edit bead in @all { bead.water -= loss }

@@ -46,6 +46,20 @@ test "the water of a whole windshield in one bead doesn't reach across the pictu
   expect in_a_row([(0.0, 50_000_000), (8.0, 100)]).all.size == 2
 }
 
+test "breath adds a quarter to each bead in its ring, however small, and moves none" {
+  var beads = in_a_row([(5.0, 400), (10.0, 3), (15.0, 400), (22.0, 20_000), (30.0, 400)])
+  beads.feed(Point(0.0, 0.0), 10.0, 30.0)
+  expect beads.all.sorted_by(bead => bead.at.x.to_int_clamped())
+    == in_a_row([(5.0, 400), (10.0, 3), (15.0, 500), (22.0, 25_000), (30.0, 400)]).all
+}
+
+test "beads that breath swells until they touch become one, with all that both have gained" {
+  var beads = in_a_row([(0.0, 20_000), (5.0, 22_000)])
+  expect beads.all.size == 2
+  beads.feed(Point(0.0, 0.0), 0.0, 10.0)
+  expect contents(beads) == [(5.0, 52_500)]
+}
+
 test "beads dry up where they are, and a crowd of them dries faster" {
   var few = in_a_row([(0.0, 12), (5.0, 100)])
   few.evaporate()
