@@ -28,6 +28,7 @@ pub fn Bead.touches(self, other: Bead) -> Bool {
 
 // The heavier bead pulls the lighter one in, and stays where it is.
 pub fn Bead.merged_with(self, other: Bead) -> Bead {
+  proved require other.touches(self)
   claim result.water == @water + other.water
   claim identical(result.at, if @water >= other.water { @at } else { other.at })
 

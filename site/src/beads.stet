@@ -18,6 +18,16 @@ spec fn has_bead_at(beads: [Bead], at: Point) -> Bool {
   any bead in beads { identical(bead.at, at) }
 }
 
+// Whether a bead at this place has merged with another, since the claimed call began.
+pub spec fn has_merged_at(at: Point) -> Bool {
+  any Bead.merged_with(one, other) returned _ { identical(one.at, at) or identical(other.at, at) }
+}
+
+// The bead is still there with the same water, unless it has merged.
+pub spec fn Beads.has_kept(self, bead: Bead) -> Bool {
+  (any after in @all { identical(after, bead) }) or has_merged_at(bead.at)
+}
+
 // `stages` has a bead as it lands, and again after it has swallowed each of the others in turn. It
 // swallows only what it's touching, and the two end up where the heavier was.
 spec fn is_chain_of_merges(stages: [Bead], swallowed: [Bead]) -> Bool {
@@ -52,6 +62,8 @@ pub fn Beads.add(edit self, bead: Bead) {
   claim every after in @all {
     identical(after.at, bead.at) or has_bead_at(old @all, after.at)
   }
+
+  claim @has_kept(bead) and every other in old @all { @has_kept(other) }
 
   var merged = bead
   spec var stages: List<Bead> = []

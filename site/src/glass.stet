@@ -24,6 +24,9 @@ pub fn Glass.rub(edit self, center: Point, radius: F64) -> Water {
 pub fn Glass.run_beads(edit self) -> Water {
   claim @water() + result == old @water()
 
+  // A bead that the glass holds stays as it is while others run, unless one runs into it.
+  claim every bead in old @beads.all { outweighs_grip(bead, old @pane) or @beads.has_kept(bead) }
+
   // While the glass can hold every bead, nothing in the picture changes.
   claim if every bead in old @beads.all { not outweighs_grip(bead, old @pane) } {
     identical(self, old self)
@@ -31,8 +34,10 @@ pub fn Glass.run_beads(edit self) -> Water {
 
   var drained: Water = 0
   runners = @beads.take_runners(@pane)
+  spec held = @beads.all
   for i, bead in runners {
     invariant @water() + drained + runners[i..].sum(runner => runner.water) == old @water()
+    invariant every other in held { @beads.has_kept(other) }
 
     drained += @run(bead)
   }
@@ -43,6 +48,7 @@ pub fn Glass.run_beads(edit self) -> Water {
 // Moves a bead on, gathering the mist in its way. Returns its water if it has left the glass.
 fn Glass.run(edit self, bead: Bead) -> Water {
   claim @water() + result == old @water() + bead.water
+  claim every other in old @beads.all { @beads.has_kept(other) }
 
   var moved = running.slid(bead, @pane)
   if moved.at.y - moved.radius() > F64(@pane.side) { return moved.water }
