@@ -14,7 +14,7 @@ pub fn Beads.new() -> Beads { Beads { all: [] } }
 
 pub spec fn Beads.water(self) -> Int { @all.sum(bead => bead.water) }
 
-spec fn has_bead_at(beads: [Bead], at: Point) -> Bool {
+pub spec fn has_bead_at(beads: [Bead], at: Point) -> Bool {
   any bead in beads { identical(bead.at, at) }
 }
 
@@ -26,6 +26,17 @@ pub spec fn has_merged_at(at: Point) -> Bool {
 // The bead is still there with the same water, unless it has merged.
 pub spec fn Beads.has_kept(self, bead: Bead) -> Bool {
   (any after in @all { identical(after, bead) }) or has_merged_at(bead.at)
+}
+
+// The bead is still there with at least as much water, unless it has merged.
+pub spec fn Beads.has_kept_or_fed(self, bead: Bead) -> Bool {
+  (any after in @all { identical(after.at, bead.at) and after.water >= bead.water })
+    or has_merged_at(bead.at)
+}
+
+// Whether drying has taken as much from each bead as this one had.
+pub spec fn has_dried_up(bead: Bead) -> Bool {
+  any loss_to_drying(_) returned loss { bead.water <= loss }
 }
 
 // `stages` has a bead as it lands, and again after it has swallowed each of the others in turn. It
@@ -126,19 +137,22 @@ pub fn Beads.feed(edit self, center: Point, inner: F64, outer: F64) {
   // Each bead in the ring gains a quarter, however small it is, and no water is lost.
   spec in_ring = (old @all).filter(bead => inner <= bead.at.distance_to(center) < outer)
   claim @water() == old @water() + in_ring.sum(bead => bead.water / 4)
+  claim every bead in old @all { @has_kept_or_fed(bead) }
 
   fed = @all.filter(bead => inner <= bead.at.distance_to(center) < outer)
   @all.retain(bead => not (inner <= bead.at.distance_to(center) < outer))
+  spec unfed = @all
   for i, bead in fed {
     invariant @water() + fed[i..].sum(waiting => waiting.water)
       == old @water() + fed[..i].sum(done => done.water / 4)
+    invariant every other in unfed { @has_kept_or_fed(other) }
+    invariant every j in 0..i { @has_kept_or_fed(fed[j]) }
 
     @add(Bead { ..bead, water: bead.water + bead.water / 4 })
   }
 }
 
-// Takes a little water from each bead, and removes those that have dried up. A crowd of them dries
-// faster, which keeps their number down however long someone scribbles.
+// Takes a little water from each bead, and removes those that have dried up.
 pub fn Beads.evaporate(edit self) {
   spec lost = 12 + max((old @all).size - 800, 0)
   claim identical(
@@ -146,7 +160,12 @@ pub fn Beads.evaporate(edit self) {
     (old @all).filter(bead => bead.water > lost).map(bead => (bead.at, bead.water)),
   )
 
-  loss = 12 + max(@all.size - 800, 0)
+  claim every bead in old @all { has_bead_at(@all, bead.at) or has_dried_up(bead) }
+
+  loss = loss_to_drying(@all.size)
   @all.retain(bead => bead.water > loss)
   for edit bead in @all { bead.water -= loss }
 }
+
+// A crowd of beads dries faster, which keeps their number down however long someone scribbles.
+fn loss_to_drying(bead_count: Size) -> Int { 12 + max(bead_count - 800, 0) }

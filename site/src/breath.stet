@@ -17,6 +17,8 @@ pub fn Breath.progress(self) -> F64 { F64(@age) / F64(lifetime_ticks) }
 fn Breath.radius(self) -> F64 { @reach * @progress() * (2.0 - @progress()) }
 
 pub fn Breath.spread(edit self, edit glass: Glass) {
+  claim every bead in old glass.beads.all { glass.beads.has_kept_or_fed(bead) }
+
   earlier_radius = @radius()
   @age += 1
   glass.pane.fog(@center, @radius())

@@ -1,4 +1,7 @@
 // What happens inside the car: fingers and breath on the glass, as time passes.
+import ./beads { Beads, has_bead_at, has_dried_up, has_merged_at }
+import ./bead { Bead }
+import ./running { outweighs_grip }
 import ./breath { Breath }
 import ./finger { Finger, Tip }
 import ./glass { Glass }
@@ -63,8 +66,34 @@ pub fn Inside.breathe(edit self, center: Point, reach: F64) {
   if @breaths.size < most_breaths { @breaths.push(Breath(center, reach)) }
 }
 
+// The bead is still in its place, unless it has merged or dried up there.
+spec fn Inside.has_held(self, bead: Bead) -> Bool {
+  has_bead_at(@glass.beads.all, bead.at) or has_merged_at(bead.at) or has_dried_up(bead)
+}
+
 pub fn Inside.tick(edit self) {
-  for edit breath in @breaths { breath.spread(edit @glass) }
+  // A bead runs only once it outweighs its grip.
+  claim if old @breaths.is_empty() {
+    every bead in old @glass.beads.all { @has_held(bead) or outweighs_grip(bead, old @glass.pane) }
+  }
+
+  // A breath may feed it first, and then it's weighed with what it has gained.
+  claim every bead in old @glass.beads.all {
+    @has_held(bead)
+      or any Beads.take_runners(_, pane) returned runners {
+        any fed in runners { identical(fed.at, bead.at) and outweighs_grip(fed, pane) }
+      }
+  }
+
+  // Time takes no water from a finger.
+  claim identical(@fingers, old @fingers)
+
+  for edit breath in @breaths {
+    invariant every bead in old @glass.beads.all { @glass.beads.has_kept_or_fed(bead) }
+
+    breath.spread(edit @glass)
+  }
+
   @breaths.retain(breath => not breath.is_spent())
   _ = @glass.run_beads()
   @air()
@@ -72,6 +101,8 @@ pub fn Inside.tick(edit self) {
 }
 
 fn Inside.air(edit self) {
+  claim every bead in old @glass.beads.all { @has_held(bead) }
+
   first_row = @ticks % ticks_per_turn
   if first_row == 0 { @glass.beads.evaporate() }
   for row in first_row..@glass.pane.side by ticks_per_turn {

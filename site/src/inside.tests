@@ -1,5 +1,3 @@
-import ./bead { Bead }
-
 fn pass(edit inside: Inside, seconds: Int) {
   for _ in 0..seconds * ticks_per_second { inside.tick() }
 }
@@ -56,6 +54,22 @@ test "a ghost comes back whole where a drip has run across it" {
   inside.breathe(Point(30.0, 30.0), 80.0)
   pass(edit inside, 2)
   expect row.all(x => mist_at(inside, x, 30.0) <= 160 and mist_at(inside, x, 20.0) > 240)
+}
+
+test "a breath feeds each held bead once where it is, while another runs and all of them dry" {
+  var inside = Inside(100)
+  (small, large) = (Point(20.0, 20.0), Point(30.0, 20.0))
+  inside.glass.beads.add(Bead { at: small, water: 412 })
+  inside.glass.beads.add(Bead { at: large, water: 20_012 })
+  inside.glass.beads.add(Bead { at: Point(80.0, 20.0), water: 150_000 })
+  inside.breathe(Point(25.0, 20.0), 30.0)
+  pass(edit inside, 2)
+
+  // They each lose 12 once before the breath reaches them, and seven times after.
+  beads = inside.glass.beads.all
+  expect beads.filter(bead => bead.at.x < 50.0).sorted_by(bead => bead.water)
+    == [Bead { at: small, water: 500 - 84 }, Bead { at: large, water: 25_000 - 84 }]
+  expect beads.any(bead => bead.at.y > 50.0)
 }
 
 test "breath fattens a bead until it runs, and leaves alone one that's out of its reach" {
