@@ -18,7 +18,7 @@ claim never uses Inside.tick except [Windshield.tick]
 claim never uses Windshield.tick except [car.tick]
 claim never uses car.tick except [picture.catch_up]
 
-// The glass is swapped for another only by Clean, by its Undo, or by opening a link.
+// The functions that replace the glass are reached only by Clean, its Undo, or opening a link.
 claim never uses Inside.new except [Windshield.new, car.clean]
 claim never uses car.clean except [commands.clean, opening.read_link]
 claim never uses car.restore except [commands.clean]

@@ -1,4 +1,5 @@
-// The page's state, and all the ways to change it.
+// The page's state, and all the ways to change it. Only cleaning, Undo and a message replace the
+// drawing. Each other public function claims that it doesn't, and a new one should too.
 import ./finger { Tip }
 import ./frame { Frame, glass_side }
 import ./inside { Inside }
@@ -30,12 +31,22 @@ pub var hint: Hint? = :draw
 
 pub live wiper_speed = @windshield.outside.wipers.speed
 
-pub fn set_frame(to: Frame) { (@frame, @is_framed) = (to, true) }
+pub fn set_frame(to: Frame) {
+  claim identical(@windshield, old @windshield)
 
-pub fn choose_tip(chosen: Tip) { @tip = chosen }
+  (@frame, @is_framed) = (to, true)
+}
+
+pub fn choose_tip(chosen: Tip) {
+  claim identical(@windshield, old @windshield)
+
+  @tip = chosen
+}
 
 pub fn leave_ghosts(strokes: [Stroke]) {
-  for stroke in strokes { @windshield.inside.leave_ghost(stroke) }
+  claim @windshield.inside.still_shows(old @windshield.inside)
+
+  @windshield.inside.leave_ghosts(strokes)
 }
 
 pub fn receive_message(strokes: [Stroke]) {
@@ -45,6 +56,8 @@ pub fn receive_message(strokes: [Stroke]) {
 }
 
 pub fn press(id: Int, at: Point) {
+  claim @windshield.inside.still_shows(old @windshield.inside)
+
   if id == unseen_finger { return @windshield.inside.press(id, :finger, at) }
   @windshield.inside.press(id, @tip, at)
   @sketch.start(id, @tip.radius, at)
@@ -52,22 +65,32 @@ pub fn press(id: Int, at: Point) {
 }
 
 pub fn drag(id: Int, to: Point) {
+  claim @windshield.inside.still_shows(old @windshield.inside)
+
   @windshield.inside.drag(id, to)
   @sketch.extend(id, to)
 }
 
 pub fn lift(id: Int) {
+  claim @windshield.inside.still_shows(old @windshield.inside)
+
   @windshield.inside.lift(id)
   @sketch.finish(id)
 }
 
 // A deep breath starts low on the glass, and reaches past every corner of the frame.
 pub fn breathe() {
+  claim @windshield.inside.still_shows(old @windshield.inside)
+
   center = @frame.at(0.5, 0.7)
   exhale(center, 1.15 * center.distance_to(@frame.at(0.0, 0.0)))
 }
 
-pub fn puff(at: Point) { exhale(at, puff_reach) }
+pub fn puff(at: Point) {
+  claim @windshield.inside.still_shows(old @windshield.inside)
+
+  exhale(at, puff_reach)
+}
 
 fn exhale(center: Point, reach: F64) {
   @windshield.inside.breathe(center, reach)

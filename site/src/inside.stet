@@ -1,12 +1,12 @@
 // What happens inside the car: fingers and breath on the glass, as time passes.
-import ./beads { Beads, has_bead_at, has_dried_up, has_merged_at }
 import ./bead { Bead }
-import ./running { outweighs_grip }
+import ./beads { Beads, has_bead_at, has_dried_up, has_merged_at }
 import ./breath { Breath }
 import ./finger { Finger, Tip }
 import ./glass { Glass }
 import ./pane { Side }
 import ./point { Point }
+import ./running { outweighs_grip }
 import ./stroke { Stroke }
 
 pub const ticks_per_second = 60
@@ -27,11 +27,20 @@ pub type Inside {
   // Nothing that happens in the car erases a ghost.
   claim every method { @glass.pane.has_the_ghosts_of(old @glass.pane) }
 
+  // Mist comes back only as time passes.
+  claim every pub method except [tick] { @still_shows(old self) }
+
 pub fn Inside.new(side: Side) -> Inside { Inside { glass: Glass(side) } }
 
 // This counts the mist, the beads, and what the fingers are pushing along.
 spec fn Inside.water(self) -> Int {
   @glass.water() + @fingers.values().sum(finger => finger.load)
+}
+
+// No ghost has gone, and nowhere is the mist thicker than it was.
+pub spec fn Inside.still_shows(self, earlier: Inside) -> Bool {
+  (pane, was) = (@glass.pane, earlier.glass.pane)
+  pane.has_the_ghosts_of(was) and pane.is_as_clear_as(was)
 }
 
 // If that finger is already down, because its lift was never heard, it's lifted first.
@@ -55,11 +64,13 @@ pub fn Inside.lift(edit self, id: Int) {
   finger.lift(edit @glass)
 }
 
-// Leaves the oil of a stroke without clearing any mist, as if it had been drawn long ago.
-pub fn Inside.leave_ghost(edit self, stroke: Stroke) {
+// Leaves the oil of some strokes without clearing any mist, as if they had been drawn long ago.
+pub fn Inside.leave_ghosts(edit self, strokes: [Stroke]) {
   claim @glass.pane.mist == old @glass.pane.mist
 
-  for point in stroke.path(1.5) { @glass.pane.smear(point, stroke.radius) }
+  for stroke in strokes {
+    for point in stroke.path(1.5) { @glass.pane.smear(point, stroke.radius) }
+  }
 }
 
 pub fn Inside.breathe(edit self, center: Point, reach: F64) {

@@ -43,7 +43,7 @@ test "a drawing lasts for a minute, is gone in four, and comes back with a breat
 
 test "a ghost comes back whole where a drip has run across it" {
   var inside = Inside(60)
-  inside.leave_ghost(Stroke { radius: 4.0, points: [Point(0.0, 30.0), Point(60.0, 30.0)] })
+  inside.leave_ghosts([Stroke { radius: 4.0, points: [Point(0.0, 30.0), Point(60.0, 30.0)] }])
   inside.glass.beads.add(Bead { at: Point(30.0, 10.0), water: 150_000 })
   pass(edit inside, 5)
   row = List.filled_by(60, x => F64(x))

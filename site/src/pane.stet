@@ -50,6 +50,10 @@ pub spec fn Pane.has_the_ghosts_of(self, earlier: Pane) -> Bool {
     and every cell, smudge in earlier.smudge { @smudge[cell] >= min(smudge, faintest_smudge) }
 }
 
+pub spec fn Pane.is_as_clear_as(self, earlier: Pane) -> Bool {
+  @mist.size == earlier.mist.size and every cell, mist in earlier.mist { @mist[cell] <= mist }
+}
+
 // Returns the index of the cell that's nearest to a point.
 pub fn Pane.cell_at(self, point: Point) -> Int {
   claim 0 <= result < @side * @side
@@ -84,6 +88,7 @@ pub proof fn wet_glass_grips_less(roughness: u8, drier: u8, wetter: u8) {
 // Clears the mist from a disc, leaves it wet, and returns the water that came off.
 pub fn Pane.wipe(edit self, center: Point, radius: F64) -> Water {
   claim @water() + result == old @water()
+  claim @is_as_clear_as(old self)
 
   var water: Water = 0
   patch = @patch_around(center, radius)
