@@ -27,27 +27,52 @@ Nothing is stored, so a reload starts afresh.
 
 ## The rules that it keeps
 
-The proofs are about calls that return. They don't show that the code never panics.
+The proofs are about calls that return. They don't show that the code never panics. Those about the
+page's state also rely on Stet's model of a page, which is experimental. None of these rules is left
+to a check at run time.
 
-**When beads merge, the new bead holds exactly the sum of their water.** That's proved, for a pair
-and for a chain of merges. It's also proved that drawing and dripping neither make nor lose water:
-every unit is in the mist, in a bead, on a finger, or has run off the bottom. Condensation and
-drying do change the total, and are only tested.
+**When beads merge, the new bead holds exactly the sum of their water.**
 
-**A bead runs only once it outweighs the grip of the glass beneath it.** It's proved that the beads
-chosen to run at each tick are exactly those that outweigh their grip, that the step which moves a
-bead leaves a held one where it is, and that merging never shifts a bead to a place where there was
-none. Grip is read from the glass just under the bead's lower edge, and its formula is proved to be
-less for wetter glass. The code and the claims share the lookup of that place, which is only
-tested. It's also only tested that a heavy bead really goes downhill, and prefers a wet track.
+- Proved: however long a chain of merges is, the new bead holds the sum of just the beads that it
+  touched and swallowed, and every other bead is left as it was.
+- Proved: drawing and dripping neither make nor lose water. Every unit is in the mist, in a bead, on
+  a finger, or has run off the bottom.
+- Proved: when breath feeds some beads, the total grows by a quarter of each, rounded down. When
+  beads dry, each loses the same set amount, and only those that it empties disappear.
+- Only tested: that a breath feeds a still bead once, how often beads dry, and how fast the mist
+  changes. So there's no proof of the total over a whole tick.
 
-**The wipers never remove anything drawn on the inside.** It's proved that switching them changes
-nothing inside, and that each tick leaves the inside just as it would be in a car with no wipers.
-It's only tested that the page's controls and its painting keep to that.
+**A bead runs only once it outweighs the grip of the glass beneath it.**
 
-**Ghosts last.** It's proved that drying never fades a fingerprint below a set level, and that glass
-with such a print holds less breath than clean glass does. That a breath then shows it is only
-tested.
+- Proved: through a whole tick, even while others run, each bead stays in its place unless it
+  outweighs its grip, merges with one that it's touching, or dries up. During a breath it's weighed
+  with what it has just gained.
+- Proved: grip is read from the cell just under a bead's lower edge, and is less for wetter glass.
+  The beads chosen to run are exactly those that outweigh it.
+- Proved: merging, breath and drying never put a bead in a place where there was none.
+- Only tested: the formulas for a bead's radius and for distance, which the claims share with the
+  code, and that a heavy bead really goes downhill, prefers a wet track and leaves droplets.
+
+**The wipers never remove anything drawn on the inside.**
+
+- Proved: setting their speed, or running the W key's command, changes nothing inside. Each of the
+  page's ticks leaves the inside just as one tick would in a car with no wipers, and the number of
+  ticks between two times depends only on those times.
+- Checked by the compiler, for every handler and task: there's no other way to tick the inside, only
+  the commands and opening a link can clean it, and the wipers' buttons can't clean or breathe.
+- Only tested: which key runs which command, the times that each frame passes on, and the painting.
+  One test draws the same picture with and without the wipers, and compares its pixels.
+
+**Ghosts last,** until Clean, its Undo or opening a link replaces the glass.
+
+- Proved: no finger, drip, breath or passing of time erases a fingerprint, though time fades a fresh
+  one to a set level. Nor does resizing the window or choosing a fingertip. Breath never thickens
+  the mist on such a print past 190, out of 255.
+- Only tested: that a finger leaves a print wherever it clears the mist, and that breath whitens the
+  glass around it enough for it to show.
+
+A new method of `Inside` or `Pane` has to prove that it keeps the ghosts. A new function in car.stet
+could still replace the whole inside, so give it a claim like those on its neighbors.
 
 The rest is only tested too: where a finger leaves its water, the rain, the traffic, links and the
 controls. The page tests read pixels back from the canvas. The sound's switch and its levels are
@@ -65,7 +90,7 @@ It's all in site/src.
 | stroke, sketch, message | Drawings as lines, and as links |
 | point, frame, noise | Geometry, and numbers that look random |
 | car, commands, keyboard, opening, audio | The page's state, and what changes it |
-| app, picture, dashboard, help | The views |
+| app, picture, dashboard, help | The views, and in app the claims about every handler |
 | paint/ | The painting of the canvas |
 
 The page uses Stet's look, icons, dialog, toasts, tooltips and shortcuts. It leaves out
