@@ -85,6 +85,35 @@ test "breath fattens a bead until it runs, and leaves alone one that's out of it
   expect places.has(far) and not places.has(near) and places.any(at => at.y > 20.0)
 }
 
+fn heaviest(inside: Inside) -> Bead {
+  inside.glass.beads.all.max_by(bead => bead.water) else panic("there are no beads")
+}
+
+// The drip gathers some mist on its way, but it leaves about as much behind in droplets.
+test "a drip that keeps pace with the edge of a breath isn't fed again and again" {
+  var inside = Inside(160)
+  inside.glass.beads.add(Bead { at: Point(80.0, 20.0), water: 180_000 })
+  inside.breathe(Point(80.0, 12.0), 80.0)
+  while not inside.breaths.is_empty() {
+    inside.tick()
+    expect heaviest(inside).water <= 180_000 + 180_000 / 4
+  }
+}
+
+test "a drip can be chased down the whole glass with right clicks" {
+  var inside = Inside(640)
+  inside.press(1, :finger, Point(260.0, 30.0))
+  for to in [Point(300.0, 90.0), Point(315.0, 60.0)] { inside.drag(1, to) }
+  inside.lift(1)
+  for _ in 0..21 {
+    inside.breathe(heaviest(inside).at.below(-4.0), 80.0)
+    for _ in 0..33 { inside.tick() }
+  }
+
+  // It has the water of a drip, which is less than a fiftieth of the mist on the glass.
+  expect heaviest(inside).water < 1_000_000
+}
+
 type Move = press(Bool, Tip, i8, i8) | drag(Bool, i8, i8) | lift(Bool) | breathe(i8, i8) | wait
 
 test "whatever two fingers and a mouth do, no two beads are left overlapping" (moves: List<Move>) {
