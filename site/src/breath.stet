@@ -19,6 +19,9 @@ fn Breath.radius(self) -> F64 { @reach * @progress() * (2.0 - @progress()) }
 pub fn Breath.spread(edit self, edit glass: Glass) {
   claim every bead in old glass.beads.all { glass.beads.has_kept_or_fed(bead) }
 
+  // Water never compounds. What a moment's breath adds has a limit, however heavy the beads are.
+  claim glass.beads.water() <= old glass.beads.water() + 20_000 * old glass.beads.all.size
+
   earlier_radius = @radius()
   @age += 1
   glass.pane.fog(@center, @radius())
