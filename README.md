@@ -37,8 +37,9 @@ to a check at run time.
   touched and swallowed, and every other bead is left as it was.
 - Proved: drawing and dripping neither make nor lose water. Every unit is in the mist, in a bead, on
   a finger, or has run off the bottom.
-- Proved: when breath feeds some beads, the total grows by a quarter of each, rounded down. When
-  beads dry, each loses the same set amount, and only those that it empties disappear.
+- Proved: as the edge of a breath passes, the total grows by a quarter of each still bead there,
+  rounded down. A running bead gains nothing, so there's a limit to what any bead gains in a moment.
+- Proved: when beads dry, each loses the same set amount, and only those that it empties disappear.
 - Only tested: that a breath feeds a still bead once, how often beads dry, and how fast the mist
   changes. So there's no proof of the total over a whole tick.
 

@@ -132,15 +132,18 @@ pub fn Beads.take_runners(edit self, pane: Pane) -> List<Bead> {
   runners
 }
 
-// Condenses breath on the beads in a ring. They may then touch, or be heavy enough to run.
-pub fn Beads.feed(edit self, center: Point, inner: F64, outer: F64) {
-  // Each bead in the ring gains a quarter, however small it is, and no water is lost.
-  spec in_ring = (old @all).filter(bead => inner <= bead.at.distance_to(center) < outer)
+// Condenses breath on the still beads in a ring. They may then touch, or be heavy enough to run.
+// A running bead gains nothing, since it could keep pace with the ring and be fed at every tick.
+pub fn Beads.feed(edit self, pane: Pane, center: Point, inner: F64, outer: F64) {
+  // Each of them gains a quarter, however small it is, and no water is lost.
+  spec in_ring = (old @all).filter(
+    bead => inner <= bead.at.distance_to(center) < outer and not outweighs_grip(bead, pane)
+  )
   claim @water() == old @water() + in_ring.sum(bead => bead.water / 4)
   claim every bead in old @all { @has_kept_or_fed(bead) }
 
-  fed = @all.filter(bead => inner <= bead.at.distance_to(center) < outer)
-  @all.retain(bead => not (inner <= bead.at.distance_to(center) < outer))
+  fed = @all.filter(bead => is_still_in_ring(bead, pane, center, inner, outer))
+  @all.retain(bead => not is_still_in_ring(bead, pane, center, inner, outer))
   spec unfed = @all
   for i, bead in fed {
     invariant @water() + fed[i..].sum(waiting => waiting.water)
@@ -150,6 +153,10 @@ pub fn Beads.feed(edit self, center: Point, inner: F64, outer: F64) {
 
     @add(Bead { ..bead, water: bead.water + bead.water / 4 })
   }
+}
+
+fn is_still_in_ring(bead: Bead, pane: Pane, center: Point, inner: F64, outer: F64) -> Bool {
+  inner <= bead.at.distance_to(center) < outer and excess_weight(bead, pane) <= 0
 }
 
 // Takes a little water from each bead, and removes those that have dried up.

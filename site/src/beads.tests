@@ -48,15 +48,21 @@ test "the water of a whole windshield in one bead doesn't reach across the pictu
 
 test "breath adds a quarter to each bead in its ring, however small, and moves none" {
   var beads = in_a_row([(5.0, 400), (10.0, 3), (15.0, 400), (22.0, 20_000), (30.0, 400)])
-  beads.feed(Point(0.0, 0.0), 10.0, 30.0)
+  beads.feed(Pane(40), Point(0.0, 0.0), 10.0, 30.0)
   expect beads.all.sorted_by(bead => bead.at.x.to_int_clamped())
     == in_a_row([(5.0, 400), (10.0, 3), (15.0, 500), (22.0, 25_000), (30.0, 400)]).all
+}
+
+test "breath passes over a bead that's running" {
+  var beads = in_a_row([(10.0, 400), (20.0, 80_000)])
+  beads.feed(Pane(40), Point(0.0, 0.0), 0.0, 30.0)
+  expect contents(beads) == [(20.0, 80_000), (10.0, 500)]
 }
 
 test "beads that breath swells until they touch become one, with all that both have gained" {
   var beads = in_a_row([(0.0, 20_000), (5.0, 22_000)])
   expect beads.all.size == 2
-  beads.feed(Point(0.0, 0.0), 0.0, 10.0)
+  beads.feed(Pane(40), Point(0.0, 0.0), 0.0, 10.0)
   expect contents(beads) == [(5.0, 52_500)]
 }
 

@@ -26,6 +26,6 @@ pub fn Breath.spread(edit self, edit glass: Glass) {
   @age += 1
   glass.pane.fog(@center, @radius())
 
-  // Each bead is fed once, as the edge of the breath passes it.
-  glass.beads.feed(@center, earlier_radius, @radius())
+  // A still bead is fed as the edge of the breath passes it.
+  glass.beads.feed(glass.pane, @center, earlier_radius, @radius())
 }

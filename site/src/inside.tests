@@ -89,14 +89,15 @@ fn heaviest(inside: Inside) -> Bead {
   inside.glass.beads.all.max_by(bead => bead.water) else panic("there are no beads")
 }
 
-// The drip gathers some mist on its way, but it leaves about as much behind in droplets.
+// A feeding adds a quarter in one tick. The mist and droplets that the drip gathers add far less.
 test "a drip that keeps pace with the edge of a breath isn't fed again and again" {
   var inside = Inside(160)
   inside.glass.beads.add(Bead { at: Point(80.0, 20.0), water: 180_000 })
   inside.breathe(Point(80.0, 12.0), 80.0)
   while not inside.breaths.is_empty() {
+    before = heaviest(inside).water
     inside.tick()
-    expect heaviest(inside).water <= 180_000 + 180_000 / 4
+    expect heaviest(inside).water < before + before / 10
   }
 }
 
@@ -110,7 +111,6 @@ test "a drip can be chased down the whole glass with right clicks" {
     for _ in 0..33 { inside.tick() }
   }
 
-  // It has the water of a drip, which is less than a fiftieth of the mist on the glass.
   expect heaviest(inside).water < 1_000_000
 }
 
