@@ -31,6 +31,28 @@ test "Undo brings back a drawing, even one that was cleaned in mid stroke" {
   expect is_clear(tab, 130.0, 50.0) and not is_clear(tab, 180.0, 50.0)
 }
 
+test "what was drawn between Clean and Undo can be brought back too" {
+  tab = open_car()
+  draw(tab, [(100.0, 50.0), (180.0, 50.0)])
+  tab.press("c")
+  draw(tab, [(100.0, 90.0), (180.0, 90.0)])
+  for is_first_back in [true, false, true] {
+    tab.click("Undo")
+    wait(200ms)
+    expect [50.0, 90.0].map(y => is_clear(tab, 140.0, y)) == [is_first_back, not is_first_back]
+  }
+}
+
+test "a double click on Clean offers one Undo, which brings back the drawing" {
+  tab = open_car()
+  draw(tab, [(100.0, 50.0), (180.0, 50.0)])
+  tab.double_click("Clean the glass")
+  expect tab.count("Undo") == 1
+  tab.click("Undo")
+  wait(200ms)
+  expect is_clear(tab, 140.0, 50.0) and tab.count("Undo") == 0
+}
+
 test "the photo is a PNG that's as large as the canvas" {
   tab = open_car()
   tab.click("Save a photo")

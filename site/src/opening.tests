@@ -1,6 +1,6 @@
 import test_tabs { css, wait }
 
-import ./helpers { brightness, canvas, draw, open_car }
+import ./helpers { brightness, canvas, draw, is_clear, open_car }
 import ./point { Point }
 import ./stroke { Stroke }
 
@@ -38,6 +38,30 @@ test "the link has just what the visitor has drawn since cleaning, and Undo brin
   link = tab.copied() else panic("nothing was copied")
   expect message.decode(link.cut('#').1 else "")
     == [Stroke { radius: 26.0, points: [Point(100.0, 150.0), Point(180.0, 150.0)] }]
+}
+
+test "a link that's opened over a drawing offers Undo, and so does going forward to it again" {
+  tab = open_car()
+  draw(tab, [(100.0, 50.0), (180.0, 50.0)])
+  for is_first_time in [true, false] {
+    if is_first_time { tab.visit("/#QwDB") } else { tab.forward() }
+    wait(200ms)
+    expect not is_clear(tab, 140.0, 50.0)
+    tab.click("Undo")
+    wait(200ms)
+    expect is_clear(tab, 140.0, 50.0) and tab.count(css(".hint p")) == 0
+    tab.click("Dismiss")
+    tab.back()
+  }
+}
+
+test "a message that's cleaned away unread comes back with its hint" {
+  tab = open_car("/#QwDB")
+  expect tab.count("Undo") == 0
+  tab.press("c")
+  expect tab.count(css(".hint p")) == 0
+  tab.click("Undo")
+  expect tab.texts(css(".hint p")) == ["Someone left you a message. Breathe on the glass."]
 }
 
 test "a damaged link says so, and the page opens as usual" {
