@@ -6,6 +6,7 @@ import widgets/tooltips
 import ./car
 import ./commands
 import ./dashboard { Dashboard }
+import ./drawing { Drawing }
 import ./help { Help }
 import ./inside { Inside }
 import ./opening
@@ -19,9 +20,9 @@ claim never uses Windshield.tick except [car.tick]
 claim never uses car.tick except [picture.catch_up]
 
 // The functions that replace the glass are reached only by Clean, its Undo, or opening a link.
-claim never uses Inside.new except [Windshield.new, car.clean]
-claim never uses car.clean except [commands.clean, opening.read_link]
-claim never uses car.restore except [commands.clean]
+claim never uses Inside.new except [Windshield.new, Drawing.blank]
+claim never uses Drawing.blank except [commands.clean, opening.read_link]
+claim never uses car.swap except [commands.clean, opening.read_link]
 claim never uses commands.clean except [commands.run]
 
 task read_link {

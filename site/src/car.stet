@@ -1,11 +1,12 @@
-// The page's state, and all the ways to change it. Only cleaning, Undo and a message replace the
-// drawing. Each other public function claims that it doesn't, and a new one should too.
+// The page's state, and all the ways to change it. Only `swap` replaces the drawing. Each other
+// public function claims that it doesn't, and a new one should too.
+import ./drawing { Drawing }
 import ./finger { Tip }
-import ./frame { Frame, glass_side }
-import ./inside { Inside }
+import ./frame { Frame }
 import ./point { Point }
 import ./sketch { Sketch }
 import ./stroke { Stroke }
+import ./undo { Displaced }
 import ./windshield { Windshield, ticked_alone }
 import ./wipers { Speed }
 
@@ -47,12 +48,6 @@ pub fn leave_ghosts(strokes: [Stroke]) {
   claim @windshield.inside.still_shows(old @windshield.inside)
 
   @windshield.inside.leave_ghosts(strokes)
-}
-
-pub fn receive_message(strokes: [Stroke]) {
-  _ = clean()
-  leave_ghosts(strokes)
-  @hint = :message
 }
 
 pub fn press(id: Int, at: Point) {
@@ -97,21 +92,23 @@ fn exhale(center: Point, reach: F64) {
   if @hint != Hint.draw { @hint = none }
 }
 
-pub type Drawing { inside: Inside, sketch: Sketch }
+// Puts another drawing on the glass, and returns the one that was there.
+pub fn swap(take drawing: Drawing) -> Displaced {
+  claim identical(@windshield.inside, drawing.inside) and identical(@sketch, drawing.sketch)
+  claim result.drawing.inside.still_shows(old @windshield.inside)
+  claim identical(result.drawing.sketch.strokes, old @sketch.strokes)
 
-// Starts again with fresh fog and no ghosts, and returns what was there.
-pub fn clean() -> Drawing {
-  for id in @windshield.inside.fingers.keys() { lift(id) }
-  @has_been_cleaned = true
-  if @hint == Hint.message { @hint = none }
-  Drawing {
-    inside: replace(edit @windshield.inside, Inside(glass_side)),
-    sketch: replace(edit @sketch, Sketch()),
+  var earlier = Drawing {
+    inside: replace(edit @windshield.inside, drawing.inside),
+    sketch: replace(edit @sketch, drawing.sketch),
+    is_unread_message: @hint == Hint.message,
   }
-}
 
-pub fn restore(drawing: Drawing) {
-  (@windshield.inside, @sketch) = (drawing.inside, drawing.sketch)
+  earlier.lift_fingers()
+  @has_been_cleaned = true
+  if earlier.is_unread_message { @hint = none }
+  if drawing.is_unread_message { @hint = :message }
+  Displaced(earlier)
 }
 
 pub fn set_wipers(speed: Speed) {

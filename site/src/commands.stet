@@ -5,8 +5,10 @@ import widgets/toasts
 
 import ./audio
 import ./car
+import ./drawing { Drawing }
 import ./finger { Tip }
 import ./message
+import ./undo
 import ./wipers { Speed }
 
 pub table Command  | label: Str          | keys: Str {
@@ -49,14 +51,7 @@ pub fn run(command: Command) {
 
 pub fn close_help() { @shows_help = false }
 
-action clean() {
-  overlap if running
-
-  before = car.clean()
-  if await toasts.show_with_button("The glass is clean, ghosts and all.", "Undo", duration: 6s) {
-    car.restore(before)
-  }
-}
+fn clean() { undo.offer(car.swap(Drawing.blank()), "The glass is clean, ghosts and all.") }
 
 action save_photo() {
   skip if running

@@ -63,7 +63,7 @@ view TipChoice() {
 
 view WiperSwitch() {
   // These buttons neither clean the glass nor fog it.
-  claim never uses car.clean
+  claim never uses car.swap
   claim never uses Inside.breathe
 
   <fieldset>

@@ -3,13 +3,14 @@ import widgets/toasts
 
 import ./car { unseen_finger }
 import ./doodles
+import ./drawing { Drawing }
 import ./message
 
 pub fn read_link(fragment: Str) {
   if fragment.is_empty() { return }
   await until car.is_framed
   match message.decode(fragment) {
-    some(strokes) => car.receive_message(message.fitted(strokes, car.frame))
+    some(strokes) => _ = car.swap(Drawing.of_message(message.fitted(strokes, car.frame)))
     none => toasts.show(
       "This link's message can't be read. It may have been cut short.",
       kind: :warning,
