@@ -18,7 +18,9 @@ It's written in Stet, whose pages are experimental. It has been tried only in Ch
 - **Breathe** (B) fogs the glass, and shows the ghost of all that was drawn there. A right click
   breathes on one spot. Someone has been in this car before you.
 - **The wipers** (W) clear the rain outside.
-- **Clean** (C) starts again with no ghosts, and offers Undo for a few seconds.
+- **Clean** (C) starts again with no ghosts.
+- **Undo** is offered for six seconds whenever a drawing is replaced, whether by Clean, by opening a
+  link in the same tab, or by Undo itself. F8 takes the keyboard to it.
 - **Send** (L) copies a link to all that you've drawn since cleaning, even what has misted over.
   Whoever opens it sees only fog until they breathe. The drawing is in the link itself, unencrypted.
 - **Photo** (P) saves a PNG, and **Sound** (S) plays the rain, the wipers and your breath.
@@ -64,11 +66,13 @@ to a check at run time.
 - Only tested: which key runs which command, the times that each frame passes on, and the painting.
   One test draws the same picture with and without the wipers, and compares its pixels.
 
-**Ghosts last,** until Clean, its Undo or opening a link replaces the glass.
+**Ghosts last,** until Clean, Undo or opening a link replaces the glass.
 
 - Proved: no finger, drip, breath or passing of time erases a fingerprint, though time fades a fresh
   one to a set level. Nor does resizing the window or choosing a fingertip. Breath never thickens
   the mist on such a print past 190, out of 255.
+- Proved: replacing the glass hands back every stroke and ghost that was on it. The compiler checks
+  that they're passed on to Undo. That the button then appears and works is only tested.
 - Only tested: that a finger leaves a print wherever it clears the mist, and that breath whitens the
   glass around it enough for it to show.
 
@@ -88,12 +92,12 @@ It's all in site/src.
 | bead, beads, pane, running, glass, finger, breath, inside | The rules for the inside of the glass |
 | wipers, outside, windshield | The outside, and the claims that keep the two apart |
 | street, traffic, doodles, voices | What there is to see and hear |
-| stroke, sketch, message | Drawings as lines, and as links |
+| stroke, sketch, message, drawing | Drawings as lines, as links, and as the whole inside of the glass |
 | point, frame, noise | Geometry, and numbers that look random |
-| car, commands, keyboard, opening, audio | The page's state, and what changes it |
+| car, commands, undo, keyboard, opening, audio | The page's state, and what changes it |
 | app, picture, dashboard, help | The views, and in app the claims about every handler |
 | paint/ | The painting of the canvas |
 
 The page uses Stet's look, icons, dialog, toasts, tooltips and shortcuts. It leaves out
 extra/gestures, which joins fingers into one pan or pinch, since here each draws its own line. It
-also leaves out extra/undo, since the glass changes at every tick and only cleaning can be undone.
+also leaves out extra/undo, since the glass changes at every tick and only replacing all of it can be undone.

@@ -51,7 +51,9 @@ pub fn run(command: Command) {
 
 pub fn close_help() { @shows_help = false }
 
-fn clean() { undo.offer(car.swap(Drawing.blank()), "The glass is clean, ghosts and all.") }
+fn clean() {
+  undo.offer(car.swap(Drawing.blank()), "The glass is clean, ghosts and all.")
+}
 
 action save_photo() {
   skip if running

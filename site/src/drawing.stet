@@ -17,6 +17,11 @@ pub fn Drawing.of_message(strokes: [Stroke]) -> Drawing {
   drawing
 }
 
+// Whether it has no stroke and no ghost, so that nothing is lost if it's thrown away.
+pub fn Drawing.is_blank(self) -> Bool {
+  @sketch.strokes.is_empty() and @inside.glass.pane.smudge.all(smudge => smudge == 0)
+}
+
 pub fn Drawing.lift_fingers(edit self) {
   for id in @inside.fingers.keys() {
     @inside.lift(id)

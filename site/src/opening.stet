@@ -5,12 +5,16 @@ import ./car { unseen_finger }
 import ./doodles
 import ./drawing { Drawing }
 import ./message
+import ./undo
 
 pub fn read_link(fragment: Str) {
   if fragment.is_empty() { return }
   await until car.is_framed
   match message.decode(fragment) {
-    some(strokes) => _ = car.swap(Drawing.of_message(message.fitted(strokes, car.frame)))
+    some(strokes) => undo.offer(
+      car.swap(Drawing.of_message(message.fitted(strokes, car.frame))),
+      "The link's message has replaced what was on the glass.",
+    )
     none => toasts.show(
       "This link's message can't be read. It may have been cut short.",
       kind: :warning,
