@@ -38,6 +38,24 @@ test "a right click breathes on one spot, and draws nothing" {
   expect brightness(tab, 90.0, 68.0) > brightness(tab, 90.0, 50.0) + 30
 }
 
+test "each of several quick right clicks fogs its spot, and Breathe after them fogs the rest" {
+  tab = open_car()
+  spots = [80.0, 230.0, 400.0, 560.0]
+  for x in spots { draw(tab, [(x - 10.0, 60.0), (x + 10.0, 60.0)]) }
+  for x in spots {
+    tab.point_at(canvas(), x, 60.0)
+    tab.right_click(canvas())
+    wait(200ms)
+  }
+
+  wait(600ms)
+  expect spots.map(x => is_clear(tab, x, 60.0)) == [false, false, false, false]
+  before = brightness(tab, 210.0, 330.0)
+  tab.click("Breathe")
+  wait(2s)
+  expect brightness(tab, 210.0, 330.0) > before + 20
+}
+
 test "the wipers pass behind a drawing, and leave it and the fog as they were" {
   tab = open_car()
   draw(tab, [(200.0, 90.0), (300.0, 90.0)])
