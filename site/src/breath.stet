@@ -4,7 +4,7 @@ import ./point { Point }
 
 const lifetime_ticks = 96
 
-pub type Breath { pub readonly center: Point, reach: F64, age: Int = 0 }
+pub type Breath { pub readonly center: Point, pub readonly reach: F64, age: Int = 0 }
 
 pub fn Breath.new(center: Point, reach: F64) -> Breath { Breath { center, reach } }
 

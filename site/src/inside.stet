@@ -74,6 +74,12 @@ pub fn Inside.leave_ghosts(edit self, strokes: [Stroke]) {
 }
 
 pub fn Inside.breathe(edit self, center: Point, reach: F64) {
+  // No breath goes unanswered, and none cuts another short.
+  claim any breath in @breaths { identical((breath.center, breath.reach), (center, reach)) }
+  claim every earlier in old @breaths {
+    any breath in @breaths { identical(breath, earlier) }
+  }
+
   if @breaths.size < most_breaths { @breaths.push(Breath(center, reach)) }
 }
 
