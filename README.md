@@ -73,6 +73,7 @@ to a check at run time.
   the mist on such a print past 190, out of 255.
 - Proved: replacing the glass hands back every stroke and ghost that was on it. The compiler checks
   that they're passed on to Undo. That the button then appears and works is only tested.
+- Proved: a breath is never ignored, unless one of the same size is already spreading from that spot.
 - Only tested: that a finger leaves a print wherever it clears the mist, and that breath whitens the
   glass around it enough for it to show.
 

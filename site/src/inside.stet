@@ -14,8 +14,8 @@ pub const ticks_per_second = 60
 // The glass changes too slowly to need airing at every tick, so its rows take turns.
 const ticks_per_turn = 16
 
-// Fogging is costly, and more breaths at once than this would look no different.
-const most_breaths = 3
+// Fogging is costly, and more of the very same breath at once than this would look no different.
+const most_repeats = 3
 
 pub type Inside {
   pub readonly glass: Glass,
@@ -75,12 +75,14 @@ pub fn Inside.leave_ghosts(edit self, strokes: [Stroke]) {
 
 pub fn Inside.breathe(edit self, center: Point, reach: F64) {
   // No breath goes unanswered, and none cuts another short.
-  claim any breath in @breaths { identical((breath.center, breath.reach), (center, reach)) }
+  claim identical(@breaths.last(), some(Breath(center, reach)))
+    or any breath in @breaths { breath.center == center and breath.reach == reach }
   claim every earlier in old @breaths {
     any breath in @breaths { identical(breath, earlier) }
   }
 
-  if @breaths.size < most_breaths { @breaths.push(Breath(center, reach)) }
+  repeats = @breaths.count(breath => breath.center == center and breath.reach == reach)
+  if repeats < most_repeats { @breaths.push(Breath(center, reach)) }
 }
 
 // The bead is still in its place, unless it has merged or dried up there.

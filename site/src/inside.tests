@@ -85,6 +85,15 @@ test "breath fattens a bead until it runs, and leaves alone one that's out of it
   expect places.has(far) and not places.has(near) and places.any(at => at.y > 20.0)
 }
 
+test "the same breath spreads only three times at once, which leaves room for any other" {
+  var inside = Inside(10)
+  for _ in 0..9 { inside.breathe(Point(5.0, 5.0), 80.0) }
+  expect inside.breaths.size == 3
+  inside.breathe(Point(5.0, 5.0), 400.0)
+  inside.breathe(Point(6.0, 5.0), 80.0)
+  expect inside.breaths.size == 5
+}
+
 fn heaviest(inside: Inside) -> Bead {
   inside.glass.beads.all.max_by(bead => bead.water) else panic("there are no beads")
 }
