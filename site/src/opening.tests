@@ -64,6 +64,18 @@ test "a message that's cleaned away unread comes back with its hint" {
   expect tab.texts(css(".hint p")) == ["Someone left you a message. Breathe on the glass."]
 }
 
+test "a link that has lost its last stroke says so, and doesn't show the rest as the message" {
+  sender = open_car()
+  for x in [100.0, 200.0] { draw(sender, [(x, 50.0), (x, 350.0)]) }
+  sender.click("Send as a secret")
+  link = sender.copied() else panic("nothing was copied")
+  sender.close()
+
+  tab = open_car("/#{link.first_bytes(link.size - 8).cut('#').1 else ""}")
+  expect tab.is_visible("This link's message can't be read. It may have been cut short.")
+  expect tab.texts(css(".hint p")) == ["Draw in the fog with your finger."]
+}
+
 test "a damaged link says so, and the page opens as usual" {
   tab = open_car("/#QwD")
   expect tab.is_visible("This link's message can't be read. It may have been cut short.")
