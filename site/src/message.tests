@@ -23,6 +23,13 @@ test "a drawing comes back from its link" (dashes: List<(Tip, Coordinate, Coordi
   }
 }
 
+test "only the whole of a link is a drawing" (lines: List<(Tip, List<(u8, u8)>)>) {
+  strokes = lines.map(((tip, points)) => line(tip.radius, points.map(((x, y)) => (F64(x), F64(y)))))
+  text = encode(strokes + [line(8.0, [(0.0, 0.0)])]) else return
+  for kept in 0..text.size { expect decode(text.first_bytes(kept)) is none }
+  expect decode(text) is not none and decode(text + "QwDB") is none
+}
+
 // Links that have been sent must go on working. This is 4, 192 and 193, in 4, 10 and 10 bits.
 expect encode([line(8.0, [(0.0, 1.0)])]) == "QwDB"
 
