@@ -23,6 +23,7 @@ It's written in Stet, whose pages are experimental. It has been tried only in Ch
   link in the same tab, or by Undo itself. F8 takes the keyboard to it.
 - **Send** (L) copies a link to all that you've drawn since cleaning, even what has misted over.
   Whoever opens it sees only fog until they breathe. The drawing is in the link itself, unencrypted.
+  A link that's cut short says so, unless it's an older one that doesn't carry its length.
 - **Photo** (P) saves a PNG, and **Sound** (S) plays the rain, the wipers and your breath.
 
 Nothing is stored, so a reload starts afresh.

@@ -3,6 +3,9 @@
 // Each point is three bytes, and those are written in base64. From the top, a point has 4 bits for
 // half the radius of the stroke that it starts, which are 0 if it starts none, and then 10 bits
 // each for x and y.
+//
+// Three more bytes come first and count the points, so that a link that's cut short is noticed.
+// Older links have no count. Their top 4 bits tell them apart, since a first point starts a stroke.
 import codec
 
 import ./frame { Frame, middle }
@@ -18,12 +21,11 @@ const longest_drawing = 40_000.0
 
 // Returns none if there's nothing to send, or too much.
 pub fn encode(strokes: [Stroke]) -> Text? {
-  var bytes = List<u8>()
+  var bytes = three_bytes(strokes.sum(stroke => stroke.points.size))
   for stroke in strokes {
     for i, point in stroke.points {
       half_radius = if i == 0 { (stroke.radius / 2.0).to_int_clamped(1, 15) } else { 0 }
-      bits = (half_radius << 20) | (ten_bits(point.x) << 10) | ten_bits(point.y)
-      bytes.extend([u8.wrap(bits >> 16), u8.wrap(bits >> 8), u8.wrap(bits)])
+      bytes.extend(three_bytes((half_radius << 20) | (ten_bits(point.x) << 10) | ten_bits(point.y)))
     }
   }
 
@@ -31,17 +33,22 @@ pub fn encode(strokes: [Stroke]) -> Text? {
   if decode(text) is none { none } else { text }
 }
 
+fn three_bytes(bits: Int) -> List<u8> { [u8.wrap(bits >> 16), u8.wrap(bits >> 8), u8.wrap(bits)] }
+
 fn ten_bits(place: F64) -> Int { (place + margin).round().to_int_clamped(0, 1023) }
 
-// Returns none unless the text is a drawing.
+// Returns none unless the text is a whole drawing.
 pub fn decode(text: Str) -> List<Stroke>? {
   bytes = try codec.from_base64_exact(text, codec.base64_url_safe)
   var strokes = List<Stroke>()
-  for chunk in bytes.chunks(3) {
+  for i, chunk in bytes.chunks(3) {
     [first, second, third] = chunk else return none
     bits = (Int(first) << 16) | (Int(second) << 8) | Int(third)
     if bits >> 20 > 0 {
       strokes.push(Stroke { radius: 2.0 * F64(bits >> 20), points: [] })
+    } else if i == 0 {
+      if bytes.size != 3 * (bits + 1) { return none }
+      continue
     }
 
     if strokes.is_empty() { return none }

@@ -30,11 +30,13 @@ test "only the whole of a link is a drawing" (lines: List<(Tip, List<(u8, u8)>)>
   expect decode(text) is not none and decode(text + "QwDB") is none
 }
 
-// Links that have been sent must go on working. This is 4, 192 and 193, in 4, 10 and 10 bits.
-expect encode([line(8.0, [(0.0, 1.0)])]) == "QwDB"
+// Links that have been sent must go on working. "AAAB" counts one point, and "QwDB" is 4, 192 and
+// 193, in 4, 10 and 10 bits.
+expect encode([line(8.0, [(0.0, 1.0)])]) == "AAABQwDB"
+expect decode(each("AAABQwDB", "QwDB")) == [line(8.0, [(0.0, 1.0)])]
 
 test "text that isn't a drawing is refused" {
-  expect decode(each("", "QwD", "QwDBQ", "Qw B", "AAAA", "café")) is none
+  expect decode(each("", "QwD", "QwDBQ", "Qw B", "AAAA", "AAABAwDB", "café")) is none
 }
 
 test "a drawing that would take too long is neither sent nor opened" {
