@@ -1,6 +1,6 @@
 import test_tabs { BrowserTab, wait }
 
-import ./helpers { canvas, is_clear, open_car }
+import ./helpers { canvas, draw, is_clear, open_car }
 
 with test_tabs
 
@@ -23,4 +23,14 @@ test "the arrow keys draw only while Space is held, and stop if the focus leaves
   wait(200ms)
   expect is_clear(tab, 135.0, 58.0)
   expect not is_clear(tab, 160.0, 80.0) and not is_clear(tab, 75.0, 58.0)
+}
+
+test "Enter breathes on just the spot under the keyboard's finger, as a right click does" {
+  tab = open_car()
+  draw(tab, [(140.0, 58.0), (180.0, 58.0)])
+  draw(tab, [(540.0, 45.0), (600.0, 45.0)])
+  expect is_clear(tab, 160.0, 58.0)
+  tab.press_in(canvas(), "enter")
+  wait(2s)
+  expect not is_clear(tab, 160.0, 58.0) and is_clear(tab, 570.0, 45.0)
 }
