@@ -15,8 +15,8 @@ It's written in Stet, whose pages are experimental. It has been tried only in Ch
 
 - **Draw** with a mouse, or with several fingers at once, in three widths (F). By keyboard, Tab to
   the glass, hold Space and use the arrow keys. A drawing mists over in three or four minutes.
-- **Breathe** (B) fogs the glass, and shows the ghost of all that was drawn there. A right click
-  breathes on one spot. Someone has been in this car before you.
+- **Breathe** (B) fogs the glass, and shows the ghost of all that was drawn there. A right click,
+  or Enter on the glass, breathes on one spot. Someone has been in this car before you.
 - **The wipers** (W) clear the rain outside.
 - **Clean** (C) starts again with no ghosts.
 - **Undo** is offered for six seconds whenever a drawing is replaced, whether by Clean, by opening a

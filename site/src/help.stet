@@ -26,7 +26,10 @@ pub view Help() {
       "That copies a link to all that you've drawn since the glass was last cleaned. Whoever opens "
       "it sees only fog, until they breathe."
     </p>
-    <p class="keys">"To draw by keyboard, Tab to the glass, hold Space and use the arrow keys."</p>
+    <p class="keys">
+      "To draw by keyboard, Tab to the glass, hold Space and use the arrow keys. Enter breathes on "
+      "that spot, and F8 goes to Undo when it's offered."
+    </p>
     <shortcuts.Sheet class="keys" commands={commands.keyed}/>
     <footer>
       <button class="primary" on.click={commands.close_help()}>"Back to the glass"</button>

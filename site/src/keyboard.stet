@@ -1,4 +1,5 @@
-// A finger that's moved with the arrow keys, and presses on the glass while Space is held.
+// A finger that's moved with the arrow keys, and presses on the glass while Space is held. Enter
+// breathes on the spot under it.
 import ./car
 import ./point { Point }
 
@@ -20,6 +21,7 @@ fn axis(backward: Str, forward: Str) -> F64 {
 }
 
 pub fn hold(event: KeyEvent) {
+  if event.key == "Enter" and not event.repeat { return car.puff(@place) }
   if event.key != " " and not event.key.starts_with("Arrow") { return }
 
   // These are the browser's, and a Mac wouldn't report their release.
