@@ -19,7 +19,8 @@ claim never uses Inside.tick except [Windshield.tick]
 claim never uses Windshield.tick except [car.tick]
 claim never uses car.tick except [picture.catch_up]
 
-// The functions that replace the glass are reached only by Clean, its Undo, or opening a link.
+// The functions that replace the glass are reached only by Clean, opening a link, or their Undo.
+claim never uses Windshield.new except [car.first_windshield]
 claim never uses Inside.new except [Windshield.new, Drawing.blank]
 claim never uses Drawing.blank except [commands.clean, opening.read_link]
 claim never uses car.swap except [commands.clean, opening.read_link]

@@ -24,13 +24,16 @@ pub table Hint | words: Str {
 
 pub var frame = Frame.fitting(1.0, 1.0)
 pub var is_framed = false
-pub var windshield = Windshield(Frame.fitting(1.0, 1.0))
+pub var windshield = first_windshield()
 pub var sketch = Sketch()
 pub var has_been_cleaned = false
 pub var tip = Tip.finger
 pub var hint: Hint? = :draw
 
 pub live wiper_speed = @windshield.outside.wipers.speed
+
+// This is only for the page's start. Later, the glass is replaced by `swap`, so that it's kept.
+fn first_windshield() -> Windshield { Windshield(Frame.fitting(1.0, 1.0)) }
 
 pub fn set_frame(to: Frame) {
   claim identical(@windshield, old @windshield)

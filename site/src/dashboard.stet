@@ -5,6 +5,7 @@ import ./audio
 import ./car
 import ./commands { Command }
 import ./finger { Tip }
+import ./glass { Glass }
 import ./inside { Inside }
 import ./wipers { Speed }
 
@@ -62,8 +63,9 @@ view TipChoice() {
 }
 
 view WiperSwitch() {
-  // These buttons neither clean the glass nor fog it.
+  // These buttons neither clean the glass, nor rub it, nor fog it.
   claim never uses car.swap
+  claim never uses Glass.rub
   claim never uses Inside.breathe
 
   <fieldset>
