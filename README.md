@@ -11,6 +11,19 @@ run down your picture.
 
 It's written in Stet, whose pages are experimental. It has been tried only in Chromium.
 
+## Open questions for the owner
+
+The spec doesn't settle these, so each is left as it was built.
+
+- **Should a drawing be harder to lose?** A reload drops it with no warning, and Undo lasts only six
+  seconds. The page could ask before it's left, or keep the drawing on the device.
+- **Should a link leave out what was drawn past the window's edge?** A stroke that's dragged out of
+  the picture goes on out of sight. The friend sees that part too, though the sender never did.
+- **Should older links still open?** They don't carry their length, so one that's cut short may show
+  part of its message with no warning. For the same reason, `#main` opens as a dot.
+- **Should drips leave ghosts?** Only a finger does, so a breath brings back a drawing without them.
+- **Should a long press breathe on one spot?** A touch screen can only breathe on the whole glass.
+
 ## Using it
 
 - **Draw** with a mouse, or with several fingers at once, in three widths (F). By keyboard, Tab to
@@ -40,11 +53,11 @@ to a check at run time.
   touched and swallowed, and every other bead is left as it was.
 - Proved: drawing and dripping neither make nor lose water. Every unit is in the mist, in a bead, on
   a finger, or has run off the bottom.
-- Proved: as the edge of a breath passes, the total grows by a quarter of each still bead there,
-  rounded down. A running bead gains nothing, so there's a limit to what any bead gains in a moment.
+- Proved: a breath adds a quarter to the water of the still beads that it feeds, and feeds no running
+  one. So a drip can't swell without limit by keeping pace with it.
 - Proved: when beads dry, each loses the same set amount, and only those that it empties disappear.
-- Only tested: that a breath feeds a still bead once, how often beads dry, and how fast the mist
-  changes. So there's no proof of the total over a whole tick.
+- Only tested: that a breath feeds a bead once if it neither moves nor merges, how often beads dry,
+  and how fast the mist changes. So there's no proof of the total over a whole tick.
 
 **A bead runs only once it outweighs the grip of the glass beneath it.**
 
@@ -63,7 +76,7 @@ to a check at run time.
   page's ticks leaves the inside just as one tick would in a car with no wipers, and the number of
   ticks between two times depends only on those times.
 - Checked by the compiler, for every handler and task: there's no other way to tick the inside, only
-  the commands and opening a link can clean it, and the wipers' buttons can't clean or breathe.
+  the commands and opening a link can clean it, and the wipers' buttons can't clean, rub or breathe.
 - Only tested: which key runs which command, the times that each frame passes on, and the painting.
   One test draws the same picture with and without the wipers, and compares its pixels.
 
@@ -74,12 +87,13 @@ to a check at run time.
   the mist on such a print past 190, out of 255.
 - Proved: replacing the glass hands back every stroke and ghost that was on it. The compiler checks
   that they're passed on to Undo. That the button then appears and works is only tested.
-- Proved: a breath is never ignored, unless one of the same size is already spreading from that spot.
+- Proved: a breath always starts, unless one of the same size is already spreading from that spot.
 - Only tested: that a finger leaves a print wherever it clears the mist, and that breath whitens the
   glass around it enough for it to show.
 
 A new method of `Inside` or `Pane` has to prove that it keeps the ghosts. A new function in car.stet
-could still replace the whole inside, so give it a claim like those on its neighbors.
+could still get round the rules on wipers and ghosts, by putting back a copy of an earlier inside or
+calling `first_windshield`. So give it a claim like those on its neighbors.
 
 The rest is only tested too: where a finger leaves its water, the rain, the traffic, links and the
 controls. The page tests read pixels back from the canvas. The sound's switch and its levels are
