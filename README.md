@@ -53,8 +53,8 @@ to a check at run time.
   touched and swallowed, and every other bead is left as it was.
 - Proved: drawing and dripping neither make nor lose water. Every unit is in the mist, in a bead, on
   a finger, or has run off the bottom.
-- Proved: a breath adds a quarter to the water of the still beads that it feeds, and feeds no running
-  one. So a drip can't swell without limit by keeping pace with it.
+- Proved: a breath adds a quarter to the water of the still beads that it feeds, and feeds no
+  running one. So a drip can't swell without limit by keeping pace with it.
 - Proved: when beads dry, each loses the same set amount, and only those that it empties disappear.
 - Only tested: that a breath feeds a bead once if it neither moves nor merges, how often beads dry,
   and how fast the mist changes. So there's no proof of the total over a whole tick.
@@ -108,7 +108,7 @@ It's all in site/src.
 | bead, beads, pane, running, glass, finger, breath, inside | The rules for the inside of the glass |
 | wipers, outside, windshield | The outside, and the claims that keep the two apart |
 | street, traffic, doodles, voices | What there is to see and hear |
-| stroke, sketch, message, drawing | Drawings as lines, as links, and as the whole inside of the glass |
+| stroke, sketch, message, drawing | Drawings as lines, as links, and kept for Undo |
 | point, frame, noise | Geometry, and numbers that look random |
 | car, commands, undo, keyboard, opening, audio | The page's state, and what changes it |
 | app, picture, dashboard, help | The views, and in app the claims about every handler |
@@ -116,4 +116,5 @@ It's all in site/src.
 
 The page uses Stet's look, icons, dialog, toasts, tooltips and shortcuts. It leaves out
 extra/gestures, which joins fingers into one pan or pinch, since here each draws its own line. It
-also leaves out extra/undo, since the glass changes at every tick and only replacing all of it can be undone.
+also leaves out extra/undo, since the glass changes at every tick and only replacing all of it can
+be undone.

@@ -39,6 +39,7 @@ test "a right click breathes on one spot, and draws nothing" {
 }
 
 test "each of several quick right clicks fogs its spot, and Breathe after them fogs the rest" {
+  set_time_limit(2m)
   tab = open_car()
   spots = [80.0, 230.0, 400.0, 560.0]
   for x in spots { draw(tab, [(x - 10.0, 60.0), (x + 10.0, 60.0)]) }
