@@ -11,25 +11,13 @@ run down your picture.
 
 It's written in Stet, whose pages are experimental. It has been tried only in Chromium.
 
-## Open questions for the owner
-
-The spec doesn't settle these, so each is left as it was built.
-
-- **Should a drawing be harder to lose?** A reload drops it with no warning, and Undo lasts only six
-  seconds. The page could ask before it's left, or keep the drawing on the device.
-- **Should a link leave out what was drawn past the window's edge?** A stroke that's dragged out of
-  the picture goes on out of sight. The friend sees that part too, though the sender never did.
-- **Should older links still open?** They don't carry their length, so one that's cut short may show
-  part of its message with no warning. For the same reason, `#main` opens as a dot.
-- **Should drips leave ghosts?** Only a finger does, so a breath brings back a drawing without them.
-- **Should a long press breathe on one spot?** A touch screen can only breathe on the whole glass.
-
 ## Using it
 
 - **Draw** with a mouse, or with several fingers at once, in three widths (F). By keyboard, Tab to
   the glass, hold Space and use the arrow keys. A drawing mists over in three or four minutes.
-- **Breathe** (B) fogs the glass, and shows the ghost of all that was drawn there. A right click,
-  or Enter on the glass, breathes on one spot. Someone has been in this car before you.
+- **Breathe** (B) fogs the glass, and shows the ghost of all that was drawn there. Only a finger
+  leaves a ghost, so a drawing comes back without its drips. A right click, or Enter on the glass,
+  breathes on one spot, but a long press just draws a dot. Someone has been in this car before you.
 - **The wipers** (W) clear the rain outside.
 - **Clean** (C) starts again with no ghosts.
 - **Undo** is offered for six seconds whenever a drawing is replaced, whether by Clean, by opening a
@@ -39,7 +27,7 @@ The spec doesn't settle these, so each is left as it was built.
   A link that's cut short says so, unless it's an older one that doesn't carry its length.
 - **Photo** (P) saves a PNG, and **Sound** (S) plays the rain, the wipers and your breath.
 
-Nothing is stored, so a reload starts afresh.
+Nothing is stored, so a reload starts afresh, and gives no warning first.
 
 ## The rules that it keeps
 
