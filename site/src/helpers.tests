@@ -1,6 +1,8 @@
 // Steps and questions that the page tests share.
 import test_tabs { BrowserTab, css, open_blank_tab, wait }
 
+import ./message
+
 pub fn canvas() -> Text { css("canvas") }
 
 // The low frame rate makes the tests quicker.
@@ -16,9 +18,13 @@ pub fn open_car(address: Str = "/") -> BrowserTab {
 // Makes the canvas 640 by 440, however tall the dashboard is. A pixel is then one cell, and always
 // has the same lights behind it.
 pub fn fit_window(tab: BrowserTab, pixel_ratio: F64 = 1.0) {
-  tab.resize(640, 560)
+  resize_picture(tab, 640, 440, pixel_ratio: pixel_ratio)
+}
+
+pub fn resize_picture(tab: BrowserTab, width: Int, height: Int, pixel_ratio: F64 = 1.0) {
+  tab.resize(width, 560)
   dashboard_height = 560 - tab.bounding_box(canvas()).height.round().to_int_clamped()
-  tab.resize(640, 440 + dashboard_height, pixel_ratio: pixel_ratio)
+  tab.resize(width, height + dashboard_height, pixel_ratio: pixel_ratio)
   wait(300ms)
 }
 
@@ -30,6 +36,15 @@ pub fn draw(tab: BrowserTab, points: [(F64, F64)]) {
 
   tab.pointer_up()
   wait(200ms)
+}
+
+// Presses Send, and returns the points of each stroke in the link. They're in cells of the glass,
+// so in a picture of 640 by 440, each y is 100 more than its pixel's.
+pub fn send(tab: BrowserTab) -> List<List<(F64, F64)>> {
+  tab.click("Send as a secret")
+  link = tab.copied() else panic("nothing was copied")
+  strokes = message.decode(link.cut('#').1 else "") else panic("the link can't be read")
+  strokes.map(stroke => stroke.points.map(point => (point.x, point.y)))
 }
 
 // From 0 for black to 255 for white.

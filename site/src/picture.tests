@@ -1,6 +1,6 @@
 import test_tabs { wait }
 
-import ./helpers { brightness, canvas, draw, fit_window, is_clear, open_car }
+import ./helpers { brightness, canvas, draw, fit_window, is_clear, open_car, resize_picture, send }
 
 with test_tabs
 
@@ -35,6 +35,49 @@ test "a drawing survives turning the screen on its side and back" {
   wait(300ms)
   fit_window(tab, pixel_ratio: 2.0)
   expect is_clear(tab, 140.0, 50.0) and not is_clear(tab, 140.0, 36.0)
+}
+
+// It goes off the bottom of the picture, along the dashboard, and back up.
+const dipped_u = [(100.0, 300.0), (100.0, 480.0), (300.0, 480.0), (300.0, 300.0)]
+
+test "a stroke that dips below the picture is sent as the two bars that were seen" {
+  sender = open_car()
+  draw(sender, dipped_u)
+  expect send(sender) == [[(100.0, 400.0), (100.0, 540.0)], [(300.0, 540.0), (300.0, 400.0)]]
+  link = sender.copied() else panic("nothing was copied")
+  sender.close()
+
+  // The bars arrive in the middle, from y = 150 to 290, with nothing between their lower ends.
+  tab = open_car("/#{link.cut('#').1 else ""}")
+  tab.click("Breathe")
+  wait(2s)
+  for x in [220.0, 420.0] {
+    expect brightness(tab, x - 15.0, 280.0) - brightness(tab, x, 280.0) > 25
+  }
+
+  for y in [290.0, 310.0] {
+    expect (brightness(tab, 320.0, y - 15.0) - brightness(tab, 320.0, y)).abs() < 12
+  }
+}
+
+test "a taller window shows no ghost where the pointer crossed below the picture" {
+  tab = open_car()
+  draw(tab, dipped_u)
+  resize_picture(tab, 640, 640)
+  tab.click("Breathe")
+  wait(2s)
+  expect (brightness(tab, 200.0, 565.0) - brightness(tab, 200.0, 580.0)).abs() < 12
+  for x in [100.0, 300.0] {
+    expect brightness(tab, x - 15.0, 500.0) - brightness(tab, x, 500.0) > 25
+  }
+}
+
+test "the ends of a stroke that turning the screen has hidden still go in the link" {
+  tab = open_car()
+  resize_picture(tab, 440, 640)
+  draw(tab, [(220.0, 20.0), (220.0, 620.0)])
+  fit_window(tab)
+  expect send(tab) == [[(320.0, 20.0), (320.0, 620.0)]]
 }
 
 test "a drip runs from the point of a V, and clears a track below it" {
