@@ -7,10 +7,12 @@ import ./car
 import ./commands
 import ./dashboard { Dashboard }
 import ./drawing { Drawing }
+import ./finger { Finger }
 import ./help { Help }
 import ./inside { Inside }
 import ./opening
 import ./picture { Picture }
+import ./sketch { Sketch }
 import ./windshield { Windshield }
 
 // A drawing goes only by time, breath or cleaning. These claims cover every handler and task, and
@@ -25,6 +27,12 @@ claim never uses Inside.new except [Windshield.new, Drawing.blank]
 claim never uses Drawing.blank except [commands.clean, opening.read_link]
 claim never uses car.swap except [commands.clean, opening.read_link]
 claim never uses commands.clean except [commands.run]
+
+// Only these two draw or add to a link, and they claim that it's all in the picture.
+claim never uses Finger.press except [car.press, car.drag]
+claim never uses Finger.drag except [car.drag]
+claim never uses Sketch.start except [car.press, car.drag]
+claim never uses Sketch.extend except [car.drag]
 
 task read_link {
   restart on router.fragment()

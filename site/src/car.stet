@@ -3,6 +3,7 @@
 import ./drawing { Drawing }
 import ./finger { Tip }
 import ./frame { Frame }
+import ./inside { Inside }
 import ./point { Point }
 import ./sketch { Sketch }
 import ./stroke { Stroke }
@@ -56,6 +57,10 @@ pub fn leave_ghosts(strokes: [Stroke]) {
 pub fn press(id: Int, at: Point) {
   claim @windshield.inside.still_shows(old @windshield.inside)
 
+  // A visitor's finger touches the glass, and adds to the link, only in the picture.
+  claim before Inside.press(_, _, _, place) { id == unseen_finger or (old @frame).shows(place) }
+  claim @sketch.has_grown_within(@frame, old @sketch)
+
   if id == unseen_finger { return @windshield.inside.press(id, :finger, at) }
   @windshield.inside.press(id, @tip, at)
   @sketch.start(id, @tip.radius, at)
@@ -64,6 +69,10 @@ pub fn press(id: Int, at: Point) {
 
 pub fn drag(id: Int, to: Point) {
   claim @windshield.inside.still_shows(old @windshield.inside)
+
+  // That goes for every move too, wherever the pointer is.
+  claim before Inside.drag(_, _, place) { id == unseen_finger or (old @frame).shows(place) }
+  claim @sketch.has_grown_within(@frame, old @sketch)
 
   @windshield.inside.drag(id, to)
   @sketch.extend(id, to)

@@ -19,6 +19,12 @@ pub fn Frame.at(self, across: F64, down: F64) -> Point {
   middle + Point(@width * (across - 0.5), @height * (down - 0.5))
 }
 
+// Whether a point is in the picture, which includes its edges.
+pub fn Frame.shows(self, point: Point) -> Bool {
+  (first, last) = (@at(0.0, 0.0), @at(1.0, 1.0))
+  first.x <= point.x <= last.x and first.y <= point.y <= last.y
+}
+
 expect Frame.fitting(1280.0, 720.0).at(0.0, 0.0) == Point(0.0, 140.0)
 expect Frame.fitting(400.0, 800.0).at(1.0, 1.0) == Point(480.0, 640.0)
 expect Frame.fitting(0.0, 0.0).at(1.0, 1.0) == middle

@@ -1,4 +1,5 @@
 // A record of what the visitor has drawn, from which a link is made.
+import ./frame { Frame }
 import ./point { Point }
 import ./stroke { Stroke }
 
@@ -12,6 +13,16 @@ pub type Sketch {
 }
 
 pub fn Sketch.new() -> Sketch { Sketch {} }
+
+// Every earlier point is still in its stroke, and every new one is in the picture.
+pub spec fn Sketch.has_grown_within(self, frame: Frame, earlier: Sketch) -> Bool {
+  @strokes.size >= earlier.strokes.size and every i, stroke in @strokes {
+    kept = if i < earlier.strokes.size { earlier.strokes[i].points.size } else { 0 }
+    stroke.points.size >= kept and every j, point in stroke.points {
+      if j < kept { identical(point, earlier.strokes[i].points[j]) } else { frame.shows(point) }
+    }
+  }
+}
 
 pub fn Sketch.start(edit self, id: Int, radius: F64, at: Point) {
   @unfinished[id] = @strokes.size
