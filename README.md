@@ -15,6 +15,10 @@ It's written in Stet, whose pages are experimental. It has been tried only in Ch
 
 - **Draw** with a mouse, or with several fingers at once, in three widths (F). By keyboard, Tab to
   the glass, hold Space and use the arrow keys. A drawing mists over in three or four minutes.
+- **A finger draws only while it's over the picture.** A stroke that leaves stops at the edge, and
+  leaves its water there. If it comes back while still held, it goes on from where it comes in. The
+  picture is the canvas's whole rectangle, so a line behind the mirror or the car's frame still
+  counts, and a friend may see it. What resizing hides later stays on the glass and in the link.
 - **Breathe** (B) fogs the glass, and shows the ghost of all that was drawn there. Only a finger
   leaves a ghost, so a drawing comes back without its drips. A right click, or Enter on the glass,
   breathes on one spot, but a long press just draws a dot. Someone has been in this car before you.
@@ -82,6 +86,20 @@ to a check at run time.
 A new method of `Inside` or `Pane` has to prove that it keeps the ghosts. A new function in car.stet
 could still get round the rules on wipers and ghosts, by putting back a copy of an earlier inside or
 calling `first_windshield`. So give it a claim like those on its neighbors.
+
+**A link holds all that you drew in the picture, and nothing that you drew outside it.**
+
+- Proved: a visitor's finger is pressed and dragged only to places in the picture as it is at that
+  moment. Only such places are added to the drawing that Send reads, and no press or move takes one
+  away. After each move, a held pointer has its finger on the glass just if it's in the picture.
+- Proved: a finger that leaves the picture and comes back neither makes nor loses any water.
+- Checked by the compiler: nothing else draws with a finger, or adds to that drawing.
+- Only tested: where the picture's edges are, where a line crosses them, where the water is left,
+  and that every part in the picture gets into the link. A link keeps points that are at least 4
+  cells apart, out of the glass's 640, along with those on an edge.
+
+It's the middle of a fingertip that counts, so its rim can reach past the edge. The opening heart is
+drawn whole in any window, and is never in a link.
 
 The rest is only tested too: where a finger leaves its water, the rain, the traffic, links and the
 controls. The page tests read pixels back from the canvas. The sound's switch and its levels are

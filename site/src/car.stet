@@ -5,7 +5,7 @@ import ./finger { Tip }
 import ./frame { Frame }
 import ./inside { Inside }
 import ./point { Point }
-import ./sketch { Sketch }
+import ./sketch { Sketch, growth_adds_up }
 import ./stroke { Stroke }
 import ./undo { Displaced }
 import ./windshield { Windshield, ticked_alone }
@@ -13,7 +13,8 @@ import ./wipers { Speed }
 
 const puff_reach = 80.0
 
-// The page draws its opening picture with this finger. No pointer has its id.
+// The page draws its opening picture with this finger, whole even if the window hides some of it.
+// No pointer has its id.
 pub const unseen_finger = -2
 
 // What the visitor might try next.
@@ -22,6 +23,11 @@ pub table Hint | words: Str {
   breathe      | "Now breathe on the glass, and see what comes back."
   message      | "Someone left you a message. Breathe on the glass."
 }
+
+// A pointer that's held down. It has a finger on the glass only while it's in the picture.
+data Pointer { tip: Tip, at: Point }
+
+var held = Map<Int, Pointer>()
 
 pub var frame = Frame.fitting(1.0, 1.0)
 pub var is_framed = false
@@ -56,32 +62,68 @@ pub fn leave_ghosts(strokes: [Stroke]) {
 
 pub fn press(id: Int, at: Point) {
   claim @windshield.inside.still_shows(old @windshield.inside)
+  claim @windshield.inside.water() == old @windshield.inside.water()
 
   // A visitor's finger touches the glass, and adds to the link, only in the picture.
   claim before Inside.press(_, _, _, place) { id == unseen_finger or (old @frame).shows(place) }
   claim @sketch.has_grown_within(@frame, old @sketch)
 
   if id == unseen_finger { return @windshield.inside.press(id, :finger, at) }
-  @windshield.inside.press(id, @tip, at)
-  @sketch.start(id, @tip.radius, at)
-  if @hint == Hint.draw { @hint = :breathe }
+  lift(id)
+  @held[id] = Pointer { tip: @tip, at }
+  if @frame.shows(at) { start_stroke(id, @tip, at) }
 }
 
 pub fn drag(id: Int, to: Point) {
   claim @windshield.inside.still_shows(old @windshield.inside)
+  claim @windshield.inside.water() == old @windshield.inside.water()
 
   // That goes for every move too, wherever the pointer is.
+  claim before Inside.press(_, _, _, place) { (old @frame).shows(place) }
   claim before Inside.drag(_, _, place) { id == unseen_finger or (old @frame).shows(place) }
   claim @sketch.has_grown_within(@frame, old @sketch)
 
-  @windshield.inside.drag(id, to)
-  @sketch.extend(id, to)
+  // A held pointer's finger ends up on the glass just when the pointer is in the picture.
+  claim if id != unseen_finger and old @held.has(id) { is_touching(id) == @frame.shows(to) }
+
+  if id == unseen_finger { return @windshield.inside.drag(id, to) }
+  pointer = @held.get(id) else return
+  @held[id] = Pointer { ..pointer, at: to }
+
+  // Resizing may have hidden the pointer's last place, or uncovered one where it drew nothing.
+  if not @frame.shows(pointer.at) { slip_off(id) }
+  from = if @frame.shows(pointer.at) and not is_touching(id) { to } else { pointer.at }
+
+  start = @frame.first_shown(from, to) else return
+  end = @frame.first_shown(to, start) else panic("the start is in the picture")
+  is_leaving = not @frame.shows(to)
+  if not is_touching(id) { start_stroke(id, pointer.tip, start) }
+  spec started = @sketch
+  @windshield.inside.drag(id, end)
+  @sketch.extend(id, end, is_leaving)
+  proof growth_adds_up(@frame, old @sketch, started, @sketch)
+  if is_leaving { slip_off(id) }
 }
 
 pub fn lift(id: Int) {
   claim @windshield.inside.still_shows(old @windshield.inside)
+  claim @windshield.inside.water() == old @windshield.inside.water()
 
+  _ = @held.swap_remove(id)
   @windshield.inside.lift(id)
+  @sketch.finish(id)
+}
+
+fn is_touching(id: Int) -> Bool { @windshield.inside.fingers.has(id) }
+
+fn start_stroke(id: Int, with_tip: Tip, at: Point) {
+  @windshield.inside.press(id, with_tip, at)
+  @sketch.start(id, with_tip.radius, at)
+  if @hint == Hint.draw { @hint = :breathe }
+}
+
+fn slip_off(id: Int) {
+  @windshield.inside.slip_off(id)
   @sketch.finish(id)
 }
 
@@ -117,6 +159,7 @@ pub fn swap(take drawing: Drawing) -> Displaced {
   }
 
   earlier.lift_fingers()
+  @held = Map()
   @has_been_cleaned = true
   if earlier.is_unread_message { @hint = none }
   if drawing.is_unread_message { @hint = :message }

@@ -52,6 +52,14 @@ pub fn Finger.lift(edit self, edit glass: Glass) {
   @leave(edit glass, downward, @load)
 }
 
+// At the picture's edge, the water stays right where the finger is, since lower down may be off the
+// glass.
+pub fn Finger.slip_off(edit self, edit glass: Glass) {
+  claim glass.water() == old glass.water() + old @load and @load == 0
+
+  @leave(edit glass, Point(0.0, 0.0), @load)
+}
+
 fn Finger.take_stride(edit self, edit glass: Glass, heading: Point) {
   claim glass.water() + @load == old glass.water() + old @load
 
@@ -89,7 +97,7 @@ fn Finger.capacity(self, heading: Point) -> Int {
   (105_000.0 + 3000.0 * @tip.radius + 90_000.0 * max(heading.y, 0.0)).to_int_clamped()
 }
 
-// Leaves some of the load as a bead, just out of the finger's reach on one side.
+// Leaves some of the load as a bead, just out of the finger's reach on one side if it's given one.
 fn Finger.leave(edit self, edit glass: Glass, side: Point, water: Water) {
   proved require water <= @load
   claim glass.water() == old glass.water() + water and @load == old @load - water

@@ -25,6 +25,31 @@ pub fn Frame.shows(self, point: Point) -> Bool {
   first.x <= point.x <= last.x and first.y <= point.y <= last.y
 }
 
+// Going straight from `from` to `to`, returns the first point that's in the picture, if any is.
+pub fn Frame.first_shown(self, from: Point, to: Point) -> Point? {
+  claim if result is some(point) { @shows(point) } else { not @shows(from) and not @shows(to) }
+  claim if @shows(from) { result == from }
+
+  (first, last) = (@at(0.0, 0.0), @at(1.0, 1.0))
+  if max(from.x, to.x) < first.x or min(from.x, to.x) > last.x { return none }
+  if max(from.y, to.y) < first.y or min(from.y, to.y) > last.y { return none }
+
+  // Follow the line until it's between the sides, and then until it's between the top and bottom.
+  var point = from
+  x = point.x.clamp(first.x, last.x)
+  if x != point.x {
+    point = Point(x, point.toward(to, (x - point.x) / (to.x - point.x)).y)
+  }
+
+  y = point.y.clamp(first.y, last.y)
+  if y != point.y {
+    point = Point(point.toward(to, (y - point.y) / (to.y - point.y)).x, y)
+  }
+
+  // It may have gone by a corner. If it ends on one, only rounding can have made it miss.
+  if @shows(point) { point } else if @shows(to) { to } else { none }
+}
+
 expect Frame.fitting(1280.0, 720.0).at(0.0, 0.0) == Point(0.0, 140.0)
 expect Frame.fitting(400.0, 800.0).at(1.0, 1.0) == Point(480.0, 640.0)
 expect Frame.fitting(0.0, 0.0).at(1.0, 1.0) == middle

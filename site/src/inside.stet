@@ -33,7 +33,7 @@ pub type Inside {
 pub fn Inside.new(side: Side) -> Inside { Inside { glass: Glass(side) } }
 
 // This counts the mist, the beads, and what the fingers are pushing along.
-spec fn Inside.water(self) -> Int {
+pub spec fn Inside.water(self) -> Int {
   @glass.water() + @fingers.values().sum(finger => finger.load)
 }
 
@@ -45,14 +45,14 @@ pub spec fn Inside.still_shows(self, earlier: Inside) -> Bool {
 
 // If that finger is already down, because its lift was never heard, it's lifted first.
 pub fn Inside.press(edit self, id: Int, tip: Tip, at: Point) {
-  claim @water() == old @water()
+  claim @water() == old @water() and @fingers.has(id)
 
   @lift(id)
   @fingers[id] = Finger.press(edit @glass, tip, at)
 }
 
 pub fn Inside.drag(edit self, id: Int, to: Point) {
-  claim @water() == old @water()
+  claim @water() == old @water() and @fingers.has(id) == old @fingers.has(id)
 
   if edit @fingers.get(id) is some(finger) { finger.drag(edit @glass, to) }
 }
@@ -62,6 +62,14 @@ pub fn Inside.lift(edit self, id: Int) {
 
   var finger = @fingers.swap_remove(id) else return
   finger.lift(edit @glass)
+}
+
+// Takes a finger off the glass as it leaves the picture.
+pub fn Inside.slip_off(edit self, id: Int) {
+  claim @water() == old @water() and not @fingers.has(id)
+
+  var finger = @fingers.swap_remove(id) else return
+  finger.slip_off(edit @glass)
 }
 
 // Leaves the oil of some strokes without clearing any mist, as if they had been drawn long ago.

@@ -26,6 +26,20 @@ test "a finger that's pressed twice leaves the first mark's water, and no line b
   expect mist_at(inside, 50.0, 20.0) == 160 and inside.glass.beads.all.size == 1
 }
 
+test "a finger that slips off any edge of the glass leaves all that it was pushing there" {
+  edge = each(Point(0.0, 51.0), Point(102.0, 51.0), Point(51.0, 0.0), Point(51.0, 102.0))
+  var inside = Inside(102)
+  inside.press(1, each(Tip.little_finger, Tip.finger), Point(51.0, 51.0))
+  inside.drag(1, edge)
+  load = inside.fingers.get(1)?.load else panic("the finger has gone")
+  inside.slip_off(1)
+
+  // It may swallow a droplet that the finger has just spilled.
+  expect load > 0 and inside.glass.beads.all.any(bead => bead.at == edge and bead.water >= load)
+  cleared = inside.glass.pane.mist.sum(mist => 160 - Int(mist))
+  expect inside.glass.beads.all.sum(bead => Int(bead.water)) == cleared
+}
+
 test "a drawing lasts for a minute, is gone in four, and comes back with a breath" {
   var inside = Inside(60)
   inside.press(1, :finger, Point(20.0, 20.0))

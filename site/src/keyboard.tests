@@ -1,6 +1,6 @@
 import test_tabs { BrowserTab, wait }
 
-import ./helpers { canvas, draw, is_clear, open_car }
+import ./helpers { canvas, draw, is_clear, open_car, send }
 
 with test_tabs
 
@@ -23,6 +23,17 @@ test "the arrow keys draw only while Space is held, and stop if the focus leaves
   wait(200ms)
   expect is_clear(tab, 135.0, 58.0)
   expect not is_clear(tab, 160.0, 80.0) and not is_clear(tab, 75.0, 58.0)
+}
+
+test "the keyboard's finger stops at the picture's edge, and goes on drawing along it" {
+  tab = open_car()
+  tab.focus(canvas())
+  tab.key_down("space")
+  hold_for(tab, "up", 1s)
+  hold_for(tab, "left", 400ms)
+  tab.key_up("space")
+  [points] = send(tab) else panic("there should be one stroke")
+  expect points.all(((_, y)) => y >= 100.0) and points.any(((x, y)) => x < 120.0 and y == 100.0)
 }
 
 test "Enter breathes on just the spot under the keyboard's finger, as a right click does" {
