@@ -1,6 +1,6 @@
 import test_tabs { css, wait }
 
-import ./helpers { brightness, canvas, draw, is_clear, open_car }
+import ./helpers { brightness, canvas, draw, is_clear, open_car, send }
 import ./point { Point }
 import ./stroke { Stroke }
 
@@ -80,4 +80,32 @@ test "a damaged link says so, and the page opens as usual" {
   tab = open_car("/#QwD")
   expect tab.is_visible("This link's message can't be read. It may have been cut short.")
   expect tab.texts(css(".hint p")) == ["Draw in the fog with your finger."]
+}
+
+test "a link that has been sent still opens, and a breath shows its two bars" {
+  tab = open_car("/#AAAERzmIBzpQSMmICMpQ")
+  expect tab.texts(css(".hint p")) == ["Someone left you a message. Breathe on the glass."]
+  tab.click("Breathe")
+  wait(2s)
+  for x in [270.0, 370.0] {
+    expect brightness(tab, x - 15.0, 310.0) - brightness(tab, x, 310.0) > 25
+  }
+}
+
+test "a word, or a link with no count, gives the warning and the usual heart" {
+  tab = open_car("/#{each("RzmIBzpQSMmICMpQ", "main", "help")}")
+  expect tab.is_visible("This link's message can't be read. It may have been cut short.")
+  expect tab.texts(css(".hint p")) == ["Draw in the fog with your finger."]
+  wait(1s)
+  expect brightness(tab, 296.0, 123.0) < brightness(tab, 296.0, 105.0) - 30
+}
+
+test "going to an address that isn't a message leaves the drawing alone" {
+  tab = open_car()
+  draw(tab, [(100.0, 50.0), (180.0, 50.0)])
+  tab.visit("/#{each("main", "picture", "%", "%FF")}")
+  wait(200ms)
+  expect tab.is_visible("This link's message can't be read. It may have been cut short.")
+  expect is_clear(tab, 140.0, 50.0) and tab.count("Undo") == 0
+  expect send(tab) == [[(100.0, 150.0), (180.0, 150.0)]]
 }
