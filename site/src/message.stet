@@ -37,8 +37,17 @@ fn three_bytes(bits: Int) -> List<u8> { [u8.wrap(bits >> 16), u8.wrap(bits >> 8)
 
 fn ten_bits(place: F64) -> Int { (place + margin).round().to_int_clamped(0, 1023) }
 
+// The text begins with a count, and has just that many points after it.
+pub spec fn is_whole(text: Str) -> Bool {
+  codec.from_base64_exact(text, codec.base64_url_safe) is some(bytes)
+    and bytes.size > 3
+    and bytes.size == 3 + 3 * (65_536 * Int(bytes[0]) + 256 * Int(bytes[1]) + Int(bytes[2]))
+}
+
 // Returns none unless the text is a whole drawing.
 pub fn decode(text: Str) -> List<Stroke>? {
+  claim if result is not none { is_whole(text) }
+
   bytes = try codec.from_base64_exact(text, codec.base64_url_safe)
   var strokes = List<Stroke>()
   for i, chunk in bytes.chunks(3) {

@@ -30,6 +30,16 @@ test "only the whole of a link is a drawing" (lines: List<(Tip, List<(u8, u8)>)>
   expect decode(text) is not none and decode(text + "QwDB") is none
 }
 
+test "nothing opens but the very text that Send makes of it" (
+  count: u8?,
+  groups: List<(u8, u8, u8)>,
+) {
+  var bytes = groups.flat_map(((first, second, third)) => [first, second, third])
+  if count is some(extra) { bytes = three_bytes(groups.size + extra % 2) + bytes }
+  text = codec.base64_url(bytes)
+  if decode(text) is some(strokes) { expect encode(strokes) == text }
+}
+
 // Links that have been sent must go on working. "AAAB" counts one point, and "QwDB" is 4, 192 and
 // 193, in 4, 10 and 10 bits.
 expect encode([line(8.0, [(0.0, 1.0)])]) == "AAABQwDB"

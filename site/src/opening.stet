@@ -10,6 +10,16 @@ import ./undo
 pub fn read_link(fragment: Str) {
   if fragment.is_empty() { return }
   await until car.is_framed
+  open_message(fragment)
+}
+
+fn open_message(fragment: Str) {
+  // An address that isn't a whole message never changes what's on the glass.
+  claim if not message.is_whole(fragment) {
+    identical(car.windshield.inside, old car.windshield.inside)
+      and identical(car.sketch, old car.sketch)
+  }
+
   match message.decode(fragment) {
     some(strokes) => undo.offer(
       car.swap(Drawing.of_message(message.fitted(strokes, car.frame))),
