@@ -28,7 +28,8 @@ It's written in Stet, whose pages are experimental. It has been tried only in Ch
   link in the same tab, or by Undo itself. F8 takes the keyboard to it.
 - **Send** (L) copies a link to all that you've drawn since cleaning, even what has misted over.
   Whoever opens it sees only fog until they breathe. The drawing is in the link itself, unencrypted.
-  A link that's cut short says so, unless it's an older one that doesn't carry its length.
+  Anything after `#` that isn't a whole link, with its count of points, gives a warning and leaves
+  the glass alone.
 - **Photo** (P) saves a PNG, and **Sound** (S) plays the rain, the wipers and your breath.
 
 Nothing is stored, so a reload starts afresh, and gives no warning first.
@@ -101,9 +102,16 @@ calling `first_windshield`. So give it a claim like those on its neighbors.
 It's the middle of a fingertip that counts, so its rim can reach past the edge. The opening heart is
 drawn whole in any window, and is never in a link.
 
-The rest is only tested too: where a finger leaves its water, the rain, the traffic, links and the
-controls. The page tests read pixels back from the canvas. The sound's switch and its levels are
-tested, but nobody has listened to it.
+**An address that isn't a whole message never changes what's on the glass.**
+
+- Proved: unless the text after `#` begins with a count and has just that many points, opening it
+  leaves the glass, and the drawing that Send reads, as they were.
+- Only tested: that the warning shows, that a whole link does open, and that nothing opens but the
+  very text that Send would make.
+
+The rest is only tested too: where a finger leaves its water, the rain, the traffic, fitting a
+message to the window, and the controls. The page tests read pixels back from the canvas. The
+sound's switch and its levels are tested, but nobody has listened to it.
 
 ## The code
 

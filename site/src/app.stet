@@ -24,8 +24,8 @@ claim never uses car.tick except [picture.catch_up]
 // The functions that replace the glass are reached only by Clean, opening a link, or their Undo.
 claim never uses Windshield.new except [car.first_windshield]
 claim never uses Inside.new except [Windshield.new, Drawing.blank]
-claim never uses Drawing.blank except [commands.clean, opening.open_message]
-claim never uses car.swap except [commands.clean, opening.open_message]
+claim never uses Drawing.blank except [commands.clean, opening.read_link]
+claim never uses car.swap except [commands.clean, opening.read_link]
 claim never uses commands.clean except [commands.run]
 
 // Only these two draw or add to a link, and they claim that it's all in the picture.

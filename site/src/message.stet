@@ -5,7 +5,6 @@
 // each for x and y.
 //
 // Three more bytes come first and count the points, so that a link that's cut short is noticed.
-// Older links have no count. Their top 4 bits tell them apart, since a first point starts a stroke.
 import codec
 
 import ./frame { Frame, middle }
@@ -35,6 +34,8 @@ pub fn encode(strokes: [Stroke]) -> Text? {
 
 fn three_bytes(bits: Int) -> List<u8> { [u8.wrap(bits >> 16), u8.wrap(bits >> 8), u8.wrap(bits)] }
 
+fn bits_of(three: [u8]) -> Int { (Int(three[0]) << 16) | (Int(three[1]) << 8) | Int(three[2]) }
+
 fn ten_bits(place: F64) -> Int { (place + margin).round().to_int_clamped(0, 1023) }
 
 // The text begins with a count, and has just that many points after it.
@@ -49,15 +50,12 @@ pub fn decode(text: Str) -> List<Stroke>? {
   claim if result is not none { is_whole(text) }
 
   bytes = try codec.from_base64_exact(text, codec.base64_url_safe)
+  if bytes.size <= 3 or bytes.size != 3 + 3 * bits_of(bytes[..3]) { return none }
   var strokes = List<Stroke>()
-  for i, chunk in bytes.chunks(3) {
-    [first, second, third] = chunk else return none
-    bits = (Int(first) << 16) | (Int(second) << 8) | Int(third)
+  for chunk in bytes[3..].chunks(3) {
+    bits = bits_of(chunk)
     if bits >> 20 > 0 {
       strokes.push(Stroke { radius: 2.0 * F64(bits >> 20), points: [] })
-    } else if i == 0 {
-      if bytes.size != 3 * (bits + 1) { return none }
-      continue
     }
 
     if strokes.is_empty() { return none }
@@ -66,7 +64,7 @@ pub fn decode(text: Str) -> List<Stroke>? {
     )
   }
 
-  if strokes.is_empty() or strokes.sum(work_to_draw) > longest_drawing { none } else { strokes }
+  if strokes.sum(work_to_draw) > longest_drawing { none } else { strokes }
 }
 
 // This is a stroke's length, except that every point counts for at least a cell.

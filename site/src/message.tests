@@ -43,17 +43,21 @@ test "nothing opens but the very text that Send makes of it" (
 // Links that have been sent must go on working. "AAAB" counts one point, and "QwDB" is 4, 192 and
 // 193, in 4, 10 and 10 bits.
 expect encode([line(8.0, [(0.0, 1.0)])]) == "AAABQwDB"
-expect decode(each("AAABQwDB", "QwDB")) == [line(8.0, [(0.0, 1.0)])]
+expect decode("AAABQwDB") == [line(8.0, [(0.0, 1.0)])]
 
 test "text that isn't a drawing is refused" {
   expect decode(each("", "QwD", "QwDBQ", "Qw B", "AAAA", "AAABAwDB", "café")) is none
+  expect decode(each("QwDB", "RzmIBzpQSMmICMpQ", "main", "help", "aaaa", "EAAA")) is none
 }
 
 test "a drawing that would take too long is neither sent nor opened" {
   crossings = List.filled_by(64, i => (F64(i % 2) * 640.0, 0.0))
   expect encode([line(26.0, crossings[1..])]) is not none
     and encode([line(26.0, crossings)]) is none
-  expect decode("QwDB".repeat(40_001)) is none
+  for count in [40_000, 40_001] {
+    dots = codec.base64_url(three_bytes(count)) + "QwDB".repeat(count)
+    expect (decode(dots) is none) == (count > 40_000)
+  }
 }
 
 test "a wide drawing shrinks to fit a tall screen, and a dot is just centered" {

@@ -5,32 +5,33 @@ import ./car { unseen_finger }
 import ./doodles
 import ./drawing { Drawing }
 import ./message
-import ./undo
+import ./undo { Displaced }
 
 pub fn read_link(fragment: Str) {
   if fragment.is_empty() { return }
   await until car.is_framed
-  open_message(fragment)
-}
-
-fn open_message(fragment: Str) {
-  // An address that isn't a whole message never changes what's on the glass.
-  claim if not message.is_whole(fragment) {
-    identical(car.windshield.inside, old car.windshield.inside)
-      and identical(car.sketch, old car.sketch)
-  }
-
-  match message.decode(fragment) {
-    some(strokes) => undo.offer(
-      car.swap(Drawing.of_message(message.fitted(strokes, car.frame))),
-      "The link's message has replaced what was on the glass.",
-    )
+  match open_message(fragment) {
+    some(displaced) =>
+      undo.offer(displaced, "The link's message has replaced what was on the glass.")
     none => toasts.show(
       "This link's message can't be read. It may have been cut short.",
       kind: :warning,
       duration: 10s,
     )
   }
+}
+
+// Puts a link's message on the glass, and returns what was there, or none if it can't be read.
+fn open_message(fragment: Str) -> Displaced? {
+  // An address that isn't a whole message never changes what's on the glass.
+  claim if not message.is_whole(fragment) {
+    result is none
+      and identical(car.windshield.inside, old car.windshield.inside)
+      and identical(car.sketch, old car.sketch)
+  }
+
+  strokes = try message.decode(fragment)
+  car.swap(Drawing.of_message(message.fitted(strokes, car.frame)))
 }
 
 pub fn doodle() {

@@ -44,7 +44,7 @@ test "a link that's opened over a drawing offers Undo, and so does going forward
   tab = open_car()
   draw(tab, [(100.0, 50.0), (180.0, 50.0)])
   for is_first_time in [true, false] {
-    if is_first_time { tab.visit("/#QwDB") } else { tab.forward() }
+    if is_first_time { tab.visit("/#AAABQwDB") } else { tab.forward() }
     wait(200ms)
     expect not is_clear(tab, 140.0, 50.0)
     tab.click("Undo")
@@ -56,7 +56,7 @@ test "a link that's opened over a drawing offers Undo, and so does going forward
 }
 
 test "a message that's cleaned away unread comes back with its hint" {
-  tab = open_car("/#QwDB")
+  tab = open_car("/#AAABQwDB")
   expect tab.count("Undo") == 0
   tab.press("c")
   expect tab.count(css(".hint p")) == 0
