@@ -63,6 +63,13 @@ to a check at run time.
 - Only tested: the formulas for a bead's radius and for distance, which the claims share with the
   code, and that a heavy bead really goes downhill, prefers a wet track and leaves droplets.
 
+**Against the same grip, a heavier drip runs faster, up to 1.3 cells a tick and never more.** The
+glass is 640 cells across, and there are 60 ticks a second.
+
+- Proved: one slide moves a bead no more than 1.3 cells, give or take a millionth for rounding,
+  however heavy it is and wherever it is on the glass.
+- Only tested: that heavier is faster, the speeds themselves, and that a bead slides once a tick.
+
 **The wipers never remove anything drawn on the inside.**
 
 - Proved: setting their speed, or running the W key's command, changes nothing inside. Each of the

@@ -112,6 +112,16 @@ fn heaviest(inside: Inside) -> Bead {
   inside.glass.beads.all.max_by(bead => bead.water) else panic("there are no beads")
 }
 
+test "on fresh glass, a heavier drip runs faster, up to 1.3 cells a tick" {
+  start = Point(320.0, 20.0)
+  (water, cells) =
+    each((100_000, "0.21"), (200_000, "0.78"), (300_000, "1.30"), (1_000_000, "1.30"))
+  var inside = Inside(640)
+  inside.glass.beads.add(Bead { at: start, water })
+  inside.tick()
+  expect start.distance_to(heaviest(inside).at).to_fixed(2) == cells
+}
+
 // A feeding adds a quarter in one tick. The mist and droplets that the drip gathers add far less.
 test "a drip that keeps pace with the edge of a breath isn't fed again and again" {
   var inside = Inside(160)

@@ -22,17 +22,47 @@ pub fn slid(bead: Bead, pane: Pane) -> Bead {
   claim result.water == bead.water
   claim if not outweighs_grip(bead, pane) { identical(result, bead) }
 
+  // However heavy it is, it keeps to the top speed, apart from rounding. That needs a bound on its
+  // place, and this one is far beyond the glass.
+  claim if bead.at.x.abs() <= 10_000.0 and bead.at.y.abs() <= 10_000.0 {
+    bead.at.distance_to(result.at) <= 1.300001
+  }
+
   excess = excess_weight(bead, pane)
   if excess <= 0 { return bead }
   speed = min(0.05 + F64(excess) / 170_000.0, 1.3)
   heading = Point(veer(bead, pane), 1.0)
-  Bead { ..bead, at: bead.at + heading * (speed / heading.length()) }
+  prove 0.0 < speed <= 1.3
+  prove heading.x.abs() <= 4.0
+  step = heading * (speed / heading.length())
+  prove step.x.abs() <= 6.0 and step.y.abs() <= 2.0
+  prove step.x * step.x + step.y * step.y <= 1.6900001
+  proof step_is_kept(bead.at, step)
+  Bead { ..bead, at: bead.at + step }
+}
+
+// Adding a short step to a place rounds it by very little.
+proof fn step_is_kept(from: Point, step: Point) {
+  require step.x.abs() <= 6.0, step.y.abs() <= 2.0, step.x * step.x + step.y * step.y <= 1.6900001
+  claim if from.x.abs() <= 10_000.0 and from.y.abs() <= 10_000.0 {
+    from.distance_to(from + step) <= 1.300001
+  }
+
+  if from.x.abs() <= 10_000.0 and from.y.abs() <= 10_000.0 {
+    (x, y) = (from.x - (from.x + step.x), from.y - (from.y + step.y))
+    prove (x + step.x).abs() <= 1e-10 and (y + step.y).abs() <= 1e-10
+    prove x.abs() <= 7.0 and y.abs() <= 3.0
+    prove 0.0 <= x * x + y * y <= 1.690001
+    prove (x * x + y * y).sqrt() <= 1.300001
+  }
 }
 
 // Returns how far a bead goes to the right for each cell that it falls. Uneven grip only makes it
 // waver, but a wet track pulls it in. It feels far enough out to find a track, and close enough in
 // to keep to the middle of one.
 fn veer(bead: Bead, pane: Pane) -> F64 {
+  claim result.abs() <= 4.0
+
   (foot, near, far) = (bead.foot(), Point(2.0, 0.0), Point(bead.radius() + 1.5, 0.0))
   waver = F64(pane.grip_at(foot - near) - pane.grip_at(foot + near)) / 30_000.0
   pull = pane.wetness_at(foot + far) - pane.wetness_at(foot - far)
