@@ -47,14 +47,6 @@ proof fn step_is_kept(from: Point, step: Point) {
   claim if from.x.abs() <= 10_000.0 and from.y.abs() <= 10_000.0 {
     from.distance_to(from + step) <= 1.300001
   }
-
-  if from.x.abs() <= 10_000.0 and from.y.abs() <= 10_000.0 {
-    (x, y) = (from.x - (from.x + step.x), from.y - (from.y + step.y))
-    prove (x + step.x).abs() <= 1e-10 and (y + step.y).abs() <= 1e-10
-    prove x.abs() <= 7.0 and y.abs() <= 3.0
-    prove 0.0 <= x * x + y * y <= 1.690001
-    prove (x * x + y * y).sqrt() <= 1.300001
-  }
 }
 
 // Returns how far a bead goes to the right for each cell that it falls. Uneven grip only makes it
