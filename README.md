@@ -38,7 +38,7 @@ Nothing is stored, so a reload starts afresh, and gives no warning first.
 
 The proofs are about calls that return. They don't show that the code never panics. Those about the
 page's state also rely on Stet's model of a page, which is experimental. None of these rules is left
-to a check at run time.
+to a check at run time, except the one that says so.
 
 **When beads merge, the new bead holds exactly the sum of their water.**
 
@@ -100,14 +100,16 @@ calling `first_windshield`. So give it a claim like those on its neighbors.
 - Proved: a visitor's finger is pressed and dragged only to places in the picture as it is at that
   moment. Only such places are added to the drawing that Send reads, and no press or move takes one
   away. After each move, a held pointer has its finger on the glass just if it's in the picture.
+  That a line's crossing with an edge is in the picture is checked on every call that finds one.
 - Proved: a finger that leaves the picture and comes back neither makes nor loses any water.
 - Checked by the compiler: nothing else draws with a finger, or adds to that drawing.
 - Only tested: where the picture's edges are, where a line crosses them, where the water is left,
-  and that every part in the picture gets into the link. A link keeps points that are at least 4
-  cells apart, out of the glass's 640, along with those on an edge.
+  and that every part in the picture gets into the link. A link follows a stroke to within 4
+  cells, out of the glass's 640, and keeps the very point where it leaves or comes in.
 
-It's the middle of a fingertip that counts, so its rim can reach past the edge. The opening heart is
-drawn whole in any window, and is never in a link.
+It's the middle of a fingertip that counts, so its rim can reach past the edge. If resizing uncovers
+the place where a held pointer was outside, its stroke starts again where the pointer is next seen.
+The opening heart is drawn whole in any window, and is never in a link.
 
 **An address that isn't a whole message never changes what's on the glass.**
 

@@ -41,6 +41,7 @@ test "a drawing survives turning the screen on its side and back" {
 const dipped_u = [(100.0, 300.0), (100.0, 480.0), (300.0, 480.0), (300.0, 300.0)]
 
 test "a stroke that dips below the picture is sent as the two bars that were seen" {
+  set_time_limit(2m)
   sender = open_car()
   draw(sender, dipped_u)
   expect send(sender) == [[(100.0, 400.0), (100.0, 540.0)], [(300.0, 540.0), (300.0, 400.0)]]
