@@ -31,16 +31,16 @@ pub fn Frame.first_shown(self, from: Point, to: Point) -> Point? {
   claim if @shows(from) { result == from }
 
   (first, last) = (@at(0.0, 0.0), @at(1.0, 1.0))
-  if max(from.x, to.x) < first.x or min(from.x, to.x) > last.x { return none }
-  if max(from.y, to.y) < first.y or min(from.y, to.y) > last.y { return none }
 
   // Follow the line until it's between the sides, and then until it's between the top and bottom.
   var point = from
+  if max(point.x, to.x) < first.x or min(point.x, to.x) > last.x { return none }
   x = point.x.clamp(first.x, last.x)
   if x != point.x {
     point = Point(x, point.toward(to, (x - point.x) / (to.x - point.x)).y)
   }
 
+  if max(point.y, to.y) < first.y or min(point.y, to.y) > last.y { return none }
   y = point.y.clamp(first.y, last.y)
   if y != point.y {
     point = Point(point.toward(to, (y - point.y) / (to.y - point.y)).x, y)

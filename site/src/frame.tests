@@ -21,6 +21,11 @@ test "a line comes in by any edge, or across a corner, and can miss by a corner 
   expect frame.first_shown(Point(-40.0, 110.0), Point(10.0, 60.0)) is none
 }
 
+test "a line that ends beyond a corner, in line with a side, never comes in" {
+  frame = Frame.fitting(234.0, 185.0)
+  expect frame.first_shown(place(frame, (21, 4)), place(frame, (20, -7))) is none
+}
+
 test "a line enters the picture where a slow walk along it does" (
   size: (Pixels, Pixels),
   ends: List<(Twentieths, Twentieths)>,
