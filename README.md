@@ -22,14 +22,29 @@ It's written in Stet, whose pages are experimental. It has been tried only in Ch
 - **Breathe** (B) fogs the glass, and shows the ghost of all that was drawn there. Only a finger
   leaves a ghost, so a drawing comes back without its drips. A right click, or Enter on the glass,
   breathes on one spot, but a long press just draws a dot. Someone has been in this car before you.
+- **Take back** (Z or Ctrl+Z, with Command for Ctrl on a Mac) removes your latest stroke, and can be
+  repeated until none of yours is left. The heart, the doodles and a friend's message aren't yours.
+  - A stroke is all that one finger drew between pressing and letting go, and the latest is the one
+    that began last. Any that you're still drawing end first.
+  - The glass there looks as if the stroke had never been drawn. It leaves no ghost, and whatever it
+    crossed stays whole.
+  - A bead goes with it, whole, if any part of the bead is on the stroke or within one cell of its
+    edge. A cell is 1/640 of the picture's longer side. Every other bead keeps its place and water.
+  - A drip that has run clear stays, with its track from where it left the stroke. One that ran
+    right across the stroke keeps its track there too.
+- **Put back** (Y or Ctrl+Shift+Z) draws the last stroke that you took back afresh, in its own place
+  and width, even where resizing has hidden it. Drawing a new stroke forgets all that could be put
+  back. Breathing, the wipers, resizing and Send forget nothing.
 - **The wipers** (W) clear the rain outside.
-- **Clean** (C) starts again with no ghosts.
+- **Clean** (C) starts again with no ghosts, and nothing to take back or put back. Opening a link
+  leaves nothing to take back or put back either.
 - **Undo** is offered for six seconds whenever a drawing is replaced, whether by Clean, by opening a
-  link in the same tab, or by Undo itself. F8 takes the keyboard to it.
-- **Send** (L) copies a link to all that you've drawn since cleaning, even what has misted over.
-  Whoever opens it sees only fog until they breathe. The drawing is in the link itself, unencrypted.
-  Anything after `#` that isn't a whole link, with its count of points, gives a warning and leaves
-  the glass alone.
+  link in the same tab, or by Undo itself. F8 takes the keyboard to it. The glass returns with all
+  that could be taken back or put back on it, even if every stroke had been taken back.
+- **Send** (L) copies a link to all that you've drawn since cleaning and haven't taken back, even
+  what has misted over. Whoever opens it sees only fog until they breathe. The drawing is in the
+  link itself, unencrypted. Anything after `#` that isn't a whole link, with its count of points,
+  gives a warning and leaves the glass alone.
 - **Photo** (P) saves a PNG, and **Sound** (S) plays the rain, the wipers and your breath.
 
 Nothing is stored, so a reload starts afresh, and gives no warning first.
@@ -80,7 +95,7 @@ glass is 640 cells across, and there are 60 ticks a second.
 - Only tested: which key runs which command, the times that each frame passes on, and the painting.
   One test draws the same picture with and without the wipers, and compares its pixels.
 
-**Ghosts last,** until Clean, Undo or opening a link replaces the glass.
+**Ghosts last,** until their stroke is taken back, or Clean, Undo or a link replaces the glass.
 
 - Proved: no finger, drip, breath or passing of time erases a fingerprint, though time fades a fresh
   one to a set level. Nor does resizing the window or choosing a fingertip. Breath never thickens
@@ -95,7 +110,13 @@ A new method of `Inside` or `Pane` has to prove that it keeps the ghosts. A new 
 could still get round the rules on wipers and ghosts, by putting back a copy of an earlier inside or
 calling `first_windshield`. So give it a claim like those on its neighbors.
 
-**A link holds all that you drew in the picture, and nothing that you drew outside it.**
+**A stroke that you've taken back is in no new link and no ghost, until you put it back.**
+
+**Taking back a stroke never harms any other stroke or ghost.**
+
+**Taking back any number of strokes, and then putting them all back, gives the very same link.**
+
+**A link holds all that you drew in the picture and kept, and nothing that you drew outside it.**
 
 - Proved: a visitor's finger is pressed and dragged only to places in the picture as it is at that
   moment. Only such places are added to the drawing that Send reads, and no press or move takes one
