@@ -24,7 +24,7 @@ pub fn Breath.spread(edit self, edit glass: Glass) {
 
   earlier_radius = @radius()
   @age += 1
-  glass.pane.fog(@center, @radius())
+  glass.fog(@center, @radius())
 
   // A still bead is fed as the edge of the breath passes it.
   glass.beads.feed(glass.pane, @center, earlier_radius, @radius())

@@ -65,7 +65,7 @@ pub fn press(id: Int, at: Point) {
   claim @windshield.inside.water() == old @windshield.inside.water()
 
   // A visitor's finger touches the glass, and adds to the link, only in the picture.
-  claim before Inside.press(_, _, _, place) { id == unseen_finger or (old @frame).shows(place) }
+  claim before Inside.press(_, _, _, place, _) { id == unseen_finger or (old @frame).shows(place) }
   claim @sketch.has_grown_within(@frame, old @sketch)
 
   if id == unseen_finger { return @windshield.inside.press(id, :finger, at) }
@@ -79,7 +79,7 @@ pub fn drag(id: Int, to: Point) {
   claim @windshield.inside.water() == old @windshield.inside.water()
 
   // That goes for every move too, wherever the pointer is.
-  claim before Inside.press(_, _, _, place) { (old @frame).shows(place) }
+  claim before Inside.press(_, _, _, place, _) { (old @frame).shows(place) }
   claim before Inside.drag(_, _, place) { id == unseen_finger or (old @frame).shows(place) }
   claim @sketch.has_grown_within(@frame, old @sketch)
 

@@ -25,16 +25,18 @@ const downward = Point(0.0, 1.0)
 pub type Finger {
   pub readonly tip: Tip,
   pub readonly at: Point,
+  // The number of the stroke that it's drawing, if it's the visitor's.
+  stroke: Int?,
   // The water that it's pushing along.
   pub readonly load: Water = 0,
   // How far it has come down since it last went up.
   dip: F64 = 0.0,
 }
 
-pub fn Finger.press(edit glass: Glass, tip: Tip, at: Point) -> Finger {
+pub fn Finger.press(edit glass: Glass, tip: Tip, at: Point, stroke: Int? = none) -> Finger {
   claim glass.water() + result.load == old glass.water()
 
-  Finger { tip, at, load: glass.rub(at, tip.radius) }
+  Finger { tip, at, stroke, load: glass.rub(at, tip.radius, stroke) }
 }
 
 pub fn Finger.drag(edit self, edit glass: Glass, to: Point) {
@@ -67,7 +69,7 @@ fn Finger.take_stride(edit self, edit glass: Glass, heading: Point) {
   if is_at_low_point { @leave(edit glass, downward, @load) }
   @dip = if heading.y < 0.0 { 0.0 } else { @dip + heading.y * stride }
   @at = @at + heading * stride
-  @load += glass.rub(@at, @tip.radius)
+  @load += glass.rub(@at, @tip.radius, @stroke)
   @spill(edit glass, heading)
 }
 

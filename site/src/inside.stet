@@ -4,15 +4,12 @@ import ./beads { Beads, has_bead_at, has_dried_up, has_merged_at }
 import ./breath { Breath }
 import ./finger { Finger, Tip }
 import ./glass { Glass }
-import ./pane { Side }
+import ./pane { Side, ticks_per_turn }
 import ./point { Point }
 import ./running { outweighs_grip }
 import ./stroke { Stroke }
 
 pub const ticks_per_second = 60
-
-// The glass changes too slowly to need airing at every tick, so its rows take turns.
-const ticks_per_turn = 16
 
 // Fogging is costly, and more of the very same breath at once than this would look no different.
 const most_repeats = 3
@@ -22,13 +19,12 @@ pub type Inside {
   // The fingers that are on the glass, by the ids of their pointers.
   pub readonly fingers: Map<Int, Finger> = Map(),
   pub readonly breaths: List<Breath> = [],
-  ticks: Int = 0,
 }
-  // Nothing that happens in the car erases a ghost.
-  claim every method { @glass.pane.has_the_ghosts_of(old @glass.pane) }
+  // Nothing that happens in the car erases a ghost, but for taking back its stroke.
+  claim every method except [take_back] { @glass.pane.has_the_ghosts_of(old @glass.pane) }
 
-  // Mist comes back only as time passes.
-  claim every pub method except [tick] { @still_shows(old self) }
+  // Otherwise, mist comes back only as time passes.
+  claim every pub method except [tick, take_back] { @still_shows(old self) }
 
 pub fn Inside.new(side: Side) -> Inside { Inside { glass: Glass(side) } }
 
@@ -44,11 +40,11 @@ pub spec fn Inside.still_shows(self, earlier: Inside) -> Bool {
 }
 
 // If that finger is already down, because its lift was never heard, it's lifted first.
-pub fn Inside.press(edit self, id: Int, tip: Tip, at: Point) {
+pub fn Inside.press(edit self, id: Int, tip: Tip, at: Point, stroke: Int? = none) {
   claim @water() == old @water() and @fingers.has(id)
 
   @lift(id)
-  @fingers[id] = Finger.press(edit @glass, tip, at)
+  @fingers[id] = Finger.press(edit @glass, tip, at, stroke: stroke)
 }
 
 pub fn Inside.drag(edit self, id: Int, to: Point) {
@@ -72,12 +68,15 @@ pub fn Inside.slip_off(edit self, id: Int) {
   finger.slip_off(edit @glass)
 }
 
+// The stroke's finger has to have been lifted.
+pub fn Inside.take_back(edit self, stroke: Int) { @glass.take_back(stroke) }
+
 // Leaves the oil of some strokes without clearing any mist, as if they had been drawn long ago.
 pub fn Inside.leave_ghosts(edit self, strokes: [Stroke]) {
   claim @glass.pane.mist == old @glass.pane.mist
 
   for stroke in strokes {
-    for point in stroke.path(1.5) { @glass.pane.smear(point, stroke.radius) }
+    for point in stroke.path(1.5) { @glass.leave_ghost(point, stroke.radius) }
   }
 }
 
@@ -124,15 +123,15 @@ pub fn Inside.tick(edit self) {
   @breaths.retain(breath => not breath.is_spent())
   _ = @glass.run_beads()
   @air()
-  @ticks += 1
+  @glass.history.tick()
 }
 
 fn Inside.air(edit self) {
   claim every bead in old @glass.beads.all { @has_held(bead) }
 
-  first_row = @ticks % ticks_per_turn
+  first_row = @glass.history.now % ticks_per_turn
   if first_row == 0 { @glass.beads.evaporate() }
   for row in first_row..@glass.pane.side by ticks_per_turn {
-    @glass.pane.air_row(row, @ticks / ticks_per_turn)
+    @glass.pane.air_row(row, @glass.history.now / ticks_per_turn)
   }
 }

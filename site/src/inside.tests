@@ -164,3 +164,64 @@ test "whatever two fingers and a mouth do, no two beads are left overlapping" (m
     for i, bead in beads { expect not beads[..i].any(other => other.touches(bead)) }
   }
 }
+
+type Place = Int where -8 <= it <= 48
+type Hand = first | second | third | page
+
+type Deed =
+  | draw(Hand, Tip, Place, Place, Place, Place)
+  | leave_ghost(Place, Place, Place, Place)
+  | breathe(Place, Place)
+  | wait(u8)
+
+fn spot(x: Place, y: Place) -> Point { Point(F64(x), F64(y)) }
+
+// Each of the visitor's hands draws one stroke, in as many parts as it likes, and `missing` draw
+// nothing. The beads are removed, since a stroke changes where the drips of the others go.
+fn after(deeds: [Deed], missing: [Hand]) -> Inside {
+  var inside = Inside(40)
+  for deed in deeds {
+    match deed {
+      :draw(hand, tip, x, y, to_x, to_y) => {
+        if missing.has(hand) { continue }
+        inside.press(1, tip, spot(x, y), stroke: if hand == :page { none } else { Int(hand) })
+        inside.drag(1, spot(to_x, to_y))
+        inside.lift(1)
+        inside.glass.beads = Beads()
+      }
+      :leave_ghost(x, y, to_x, to_y) =>
+        inside.leave_ghosts([Stroke { radius: 4.0, points: [spot(x, y), spot(to_x, to_y)] }])
+      :breathe(x, y) => inside.breathe(spot(x, y), 40.0)
+      :wait(ticks) => for _ in 0..ticks { inside.tick() }
+    }
+  }
+
+  inside
+}
+
+fn expect_no_trace(deeds: [Deed]) {
+  var inside = after(deeds, []), missing = List<Hand>()
+  for hand in [Hand.third, :second, :first] {
+    inside.take_back(Int(hand))
+    missing.push(hand)
+    expect inside.glass.pane == after(deeds, missing).glass.pane
+  }
+}
+
+test "taking back strokes leaves the very pane that never had them" (deeds: List<Deed>) {
+  expect_no_trace(deeds)
+}
+
+test "a stroke leaves no trace among old lines, ghosts and breaths, however long it has been" {
+  pause = List.filled(each(0, 1, 10, 45, 70, 130), Deed.wait(203))
+  older: List<Deed> = [
+    :leave_ghost(5, 0, 5, 40),
+    :draw(:page, :little_finger, 15, 0, 15, 40),
+    :wait(200),
+    :breathe(10, 20),
+    :wait(100),
+    :draw(:first, :little_finger, 30, 0, 30, 40),
+  ]
+  slip: List<Deed> = [:draw(:third, :finger, 0, 20, 40, 22), :wait(30), :breathe(30, 30)]
+  expect_no_trace(older + pause + slip + pause + [:breathe(0, 10), :wait(50)])
+}

@@ -2,12 +2,20 @@
 import ./bead { Water }
 import ./noise
 import ./point { Point }
+import ./strip { Strip }
 
 // Left alone, every cell comes back to this much mist. Only breath makes it thicker.
 pub const resting_mist: u8 = 160
 
-// A smudge fades to this level as it ages, and then stays until the glass is cleaned.
-const faintest_smudge: u8 = 130
+// A smudge fades to this level as it ages, and then stays.
+pub const faintest_smudge: u8 = 130
+
+// The glass changes too slowly to need airing at every tick, so its rows take turns.
+pub const ticks_per_turn = 16
+
+// It takes this many turns for a unit of mist to come back, and for a unit of smudge to fade.
+pub const turns_to_mist = 5
+pub const turns_to_fade = 12
 
 pub type Side = Int where 1 <= it <= 4096
 
@@ -22,10 +30,11 @@ pub type Pane {
   // The specks and scratches that beads catch on.
   roughness: List<u8>,
 }
-  claim every method { @has_the_ghosts_of(old self) }
+  // Only taking back a stroke can remove a ghost.
+  claim every method except [restore] { @has_the_ghosts_of(old self) }
 
   // Only a finger adds oil, and only time fades it. Drips and breath leave it just as it was.
-  claim every method except [smear, air_row] { @smudge == old @smudge }
+  claim every method except [smear, air_row, restore] { @smudge == old @smudge }
 
 pub fn Pane.new(side: Side) -> Pane {
   cells = side * side
@@ -91,7 +100,7 @@ pub fn Pane.wipe(edit self, center: Point, radius: F64) -> Water {
   claim @is_as_clear_as(old self)
 
   var water: Water = 0
-  patch = @patch_around(center, radius)
+  patch = patch_around(center, radius, @side)
   for row in patch.top..patch.bottom {
     invariant @water() + water == old @water()
 
@@ -114,7 +123,7 @@ pub fn Pane.wipe(edit self, center: Point, radius: F64) -> Water {
 pub fn Pane.smear(edit self, center: Point, radius: F64) {
   claim @mist == old @mist and @wetness == old @wetness
 
-  patch = @patch_around(center, radius)
+  patch = patch_around(center, radius, @side)
   for row in patch.top..patch.bottom {
     for column in patch.left..patch.right {
       cell = row * @side + column
@@ -132,7 +141,7 @@ pub fn Pane.fog(edit self, center: Point, radius: F64) {
     }
   }
 
-  patch = @patch_around(center, radius)
+  patch = patch_around(center, radius, @side)
   for row in patch.top..patch.bottom {
     (start, end) = (row * @side + patch.left, row * @side + patch.right)
     fog_row(
@@ -145,7 +154,7 @@ pub fn Pane.fog(edit self, center: Point, radius: F64) {
 }
 
 // `first` is where the row's first cell is, measured from the center of the breath.
-fn fog_row(edit mist: [u8], smudge: [u8], first: Point, radius: F64) {
+pub fn fog_row(edit mist: [u8], smudge: [u8], first: Point, radius: F64) {
   require mist.size == smudge.size
 
   // Breath never thins the mist, or thickens it past what the glass there can hold.
@@ -174,7 +183,7 @@ pub fn Pane.air_row(edit self, row: Int, turn: Int) {
   // No ghost is ever lost to time.
   claim every cell, smudge in old @smudge { @smudge[cell] >= min(smudge, faintest_smudge) }
 
-  (mist_returns, smudge_fades) = (turn % 5 == 0, turn % 12 == 0)
+  (mist_returns, smudge_fades) = (turn % turns_to_mist == 0, turn % turns_to_fade == 0)
   for cell in row * @side..(row + 1) * @side {
     if @wetness[cell] > 0 { @wetness[cell] -= 1 }
     if @mist[cell] > resting_mist { @mist[cell] -= 1 }
@@ -183,20 +192,33 @@ pub fn Pane.air_row(edit self, row: Int, turn: Int) {
   }
 }
 
-// A rectangle of cells, which stops short of `right` and `bottom`.
-data Patch { left: u16, top: u16, right: u16, bottom: u16 }
+pub fn Pane.restore(edit self, strip: Strip) {
+  start = strip.row * @side + strip.left
+  for i in 0..strip.smudge.size {
+    @mist[start + i] = strip.mist[i]
+    @wetness[start + i] = strip.wetness[i]
+    @smudge[start + i] = strip.smudge[i]
+  }
+}
 
-fn Pane.patch_around(self, center: Point, radius: F64) -> Patch {
+// A rectangle of cells, which stops short of `right` and `bottom`.
+pub data Patch { left: u16, top: u16, right: u16, bottom: u16 }
+
+pub fn Patch.overlaps(self, other: Patch) -> Bool {
+  @top < other.bottom and other.top < @bottom and @left < other.right and other.left < @right
+}
+
+pub fn patch_around(center: Point, radius: F64, side: Side) -> Patch {
   Patch {
-    left: u16((center.x - radius - 1.0).to_int_clamped(0, @side)),
-    top: u16((center.y - radius - 1.0).to_int_clamped(0, @side)),
-    right: u16((center.x + radius + 2.0).to_int_clamped(0, @side)),
-    bottom: u16((center.y + radius + 2.0).to_int_clamped(0, @side)),
+    left: u16((center.x - radius - 1.0).to_int_clamped(0, side)),
+    top: u16((center.y - radius - 1.0).to_int_clamped(0, side)),
+    right: u16((center.x + radius + 2.0).to_int_clamped(0, side)),
+    bottom: u16((center.y + radius + 2.0).to_int_clamped(0, side)),
   }
 }
 
 // Returns how fully a disc covers a cell. Its edge is soft, so that strokes aren't jagged.
-fn coverage(center: Point, radius: F64, column: u16, row: u16) -> u8 {
+pub fn coverage(center: Point, radius: F64, column: u16, row: u16) -> u8 {
   level(0.5 + (radius - center.distance_to(Point(F64(column) + 0.5, F64(row) + 0.5))) / 2.4)
 }
 
