@@ -1,5 +1,6 @@
 // All the beads on the glass, and how they merge.
 import ./bead { Bead, Water }
+import ./history { Mark }
 import ./pane { Pane }
 import ./point { Point }
 import ./running { excess_weight, outweighs_grip }
@@ -115,6 +116,19 @@ pub fn Beads.pick_up(edit self, center: Point, radius: F64) -> Water {
   }
 
   water
+}
+
+// Removes and returns just the beads that lie on these marks, or within a cell of their edges.
+pub fn Beads.take_along(edit self, marks: [Mark]) -> List<Bead> {
+  var taken = List<Bead>(), others = List<Bead>()
+  for bead in @all {
+    reach = bead.radius() + 1.0
+    is_along = marks.any(mark => bead.at.distance_to(mark.center) < mark.radius + reach)
+    if is_along { taken.push(bead) } else { others.push(bead) }
+  }
+
+  @all = others
+  taken
 }
 
 // Removes and returns just the beads that outweigh their grip.

@@ -6,8 +6,9 @@ import ./history { Cause, History }
 import ./pane { Pane, Side, patch_around }
 import ./point { Point }
 import ./running { outweighs_grip }
-import ./stencil { Stencil }
-import ./strip { Strip }
+
+// A drip's track is this much of its own width.
+pub const track_share = 0.5
 
 pub data Glass { pane: Pane, beads: Beads, history: History }
 
@@ -39,28 +40,6 @@ pub fn Glass.fog(edit self, center: Point, radius: F64) {
 
 fn Glass.note(edit self, cause: Cause, center: Point, radius: F64) {
   @history.add(cause, center, radius, patch_around(center, radius, @pane.side))
-}
-
-// Leaves the glass under one of the visitor's strokes as it would be if that had never been drawn.
-pub fn Glass.take_back(edit self, stroke: Int) {
-  var stencil = Stencil(@pane.side)
-  for mark in @history.marks() {
-    if mark.is_of(stroke) { stencil.add(mark.center, mark.radius) }
-  }
-
-  @history.forget(stroke)
-  @work_out_again(stencil)
-}
-
-// Going a tile at a time saves trying every mark on every row.
-fn Glass.work_out_again(edit self, stencil: Stencil) {
-  marks = @history.marks()
-  for tile in stencil.tiles() {
-    runs = stencil.runs_in(tile)
-    if runs.is_empty() { continue }
-    near = marks.filter(mark => mark.patch.overlaps(tile))
-    for run in runs { @pane.restore(Strip.after(near, run, @history.now)) }
-  }
 }
 
 // Lets the heavy beads run for a tick, and returns the water that ran off the bottom.
@@ -95,8 +74,14 @@ fn Glass.run(edit self, bead: Bead) -> Water {
 
   var moved = running.slid(bead, @pane)
   if moved.at.y - moved.radius() > F64(@pane.side) { return moved.water }
-  moved.water += @pane.wipe(moved.at, 0.5 * moved.radius())
+  track_radius = track_share * moved.radius()
+  moved.water += @pane.wipe(moved.at, track_radius)
   if running.shed(edit moved, bead.at) is some(droplet) { @beads.add(droplet) }
   @beads.add(moved)
+
+  // If it has run into a heavier bead, it goes on from where that one was.
+  merged = @beads.all.last() else panic("a bead was just added")
+  (from, to) = (@pane.cell_at(bead.at), @pane.cell_at(merged.at))
+  if from != to { @note(:drip(from, to), moved.at, track_radius) }
   0
 }

@@ -14,6 +14,8 @@ pub type Cause =
   // A ghost that nobody was seen to draw is only oil.
   | ghost
   | breath
+  // A drip only clears the mist. It's marked each time that it goes from one cell to another.
+  | drip(from: Int, to: Int)
 
 // One touch of a disc, whose cells are all in `patch`.
 pub data Mark { cause: Cause, center: Point, radius: F64, patch: Patch, tick: Int }
@@ -46,7 +48,5 @@ pub fn History.tick(edit self) {
   @settled.retain(mark => mark.is_oily() or mark.tick >= oldest)
 }
 
-pub fn History.forget(edit self, stroke: Int) {
-  @settled = @marks().filter(mark => not mark.is_of(stroke))
-  @recent = []
-}
+// Puts other marks in place of all that it has.
+pub fn History.rewrite(edit self, take marks: List<Mark>) { (@settled, @recent) = (marks, []) }

@@ -2,6 +2,7 @@
 import ./bead { Bead }
 import ./beads { Beads, has_bead_at, has_dried_up, has_merged_at }
 import ./breath { Breath }
+import ./erasing
 import ./finger { Finger, Tip }
 import ./glass { Glass }
 import ./pane { Side, ticks_per_turn }
@@ -69,7 +70,7 @@ pub fn Inside.slip_off(edit self, id: Int) {
 }
 
 // The stroke's finger has to have been lifted.
-pub fn Inside.take_back(edit self, stroke: Int) { @glass.take_back(stroke) }
+pub fn Inside.take_back(edit self, stroke: Int) { erasing.erase(edit @glass, stroke) }
 
 // Leaves the oil of some strokes without clearing any mist, as if they had been drawn long ago.
 pub fn Inside.leave_ghosts(edit self, strokes: [Stroke]) {

@@ -225,3 +225,96 @@ test "a stroke leaves no trace among old lines, ghosts and breaths, however long
   slip: List<Deed> = [:draw(:third, :finger, 0, 20, 40, 22), :wait(30), :breathe(30, 30)]
   expect_no_trace(older + pause + slip + pause + [:breathe(0, 10), :wait(50)])
 }
+
+fn draw(edit inside: Inside, stroke: Int, from: Point, to: Point, tip: Tip = :finger) {
+  inside.press(1, tip, from, stroke: stroke)
+  inside.drag(1, to)
+  inside.lift(1)
+}
+
+fn run_for(edit inside: Inside, ticks: Int) {
+  for _ in 0..ticks { inside.tick() }
+}
+
+fn mist_in_row(inside: Inside, row: Int) -> List<u8> {
+  pane = inside.glass.pane
+  pane.mist[row * pane.side..(row + 1) * pane.side]
+}
+
+fn has_track_in_row(inside: Inside, row: Int) -> Bool {
+  mist_in_row(inside, row).any(mist => mist < 20)
+}
+
+test "a stroke that's taken back at once leaves no bead, even beyond the glass's edge" {
+  var inside = Inside(120)
+  (from, to) = each((Point(10.0, 60.0), Point(110.0, 70.0)), (Point(0.0, 0.0), Point(120.0, 0.0)))
+  draw(edit inside, 0, from, to, tip: each(Tip.little_finger, Tip.finger, Tip.palm))
+  run_for(edit inside, each(0, 3))
+  expect inside.glass.beads.all.size > 5
+  inside.take_back(0)
+  expect inside.glass.beads.all.is_empty() and inside.glass.pane == pane.Pane(120)
+}
+
+// The dot's radius is 8, and these beads' are 1 and 2.5.
+test "a bead goes if any of it is within a cell of the stroke, and the others stay as they are" {
+  var inside = Inside(100)
+  draw(edit inside, 0, Point(50.0, 50.0), Point(50.0, 50.0))
+  near = [
+    Bead { at: Point(50.0, 50.0), water: 1406 },
+    Bead { at: Point(59.9, 50.0), water: 1406 },
+    Bead { at: Point(50.0, 38.6), water: 22_500 },
+  ]
+  far = [Bead { at: Point(39.9, 50.0), water: 1406 }, Bead { at: Point(58.2, 41.8), water: 22_500 }]
+  for bead in near[..] + far { inside.glass.beads.add(bead) }
+  expect inside.glass.beads.all.size == 6
+  inside.take_back(0)
+  expect inside.glass.beads.all == far
+}
+
+test "a stroke's drips that have run clear stay with their tracks, and none outlines it" {
+  var inside = Inside(200)
+  draw(edit inside, 0, Point(20.0, 40.0), Point(180.0, 40.0))
+  run_for(edit inside, 240)
+  before = copy inside
+  inside.take_back(0)
+  for row in 0..50 { expect mist_in_row(inside, row).all(mist => mist == 160) }
+  for row in 64..200 { expect mist_in_row(inside, row) == mist_in_row(before, row) }
+
+  // Just below the stroke, a track is redrawn from marks a cell apart, so its soft edge can differ.
+  for row in 58..64 {
+    for column, was in mist_in_row(before, row) {
+      expect (Int(mist_in_row(inside, row)[column]) - was).abs() <= 16
+    }
+  }
+
+  clear = before.glass.beads.all.filter(bead => bead.at.y - bead.radius() >= 49.0)
+  expect has_track_in_row(inside, 60) and clear.size > 3 and inside.glass.beads.all == clear
+}
+
+test "a track stays whole where a stroke crossed it, or where it crossed the stroke" {
+  is_drip_first = each(true, false)
+  var inside = Inside(200)
+  inside.glass.beads.add(Bead { at: Point(100.0, 5.0), water: 250_000 })
+  if is_drip_first { run_for(edit inside, 300) }
+  tip = each(Tip.little_finger, Tip.finger, Tip.palm)
+  draw(edit inside, 0, Point(20.0, 70.0), Point(180.0, 70.0), tip: tip)
+  run_for(edit inside, 300)
+  inside.take_back(0)
+  for row in 5..120 { expect has_track_in_row(inside, row) }
+  expect mist_in_row(inside, 70).count(mist => mist < 160) <= 12
+}
+
+// Depending on the pause, a drip from the level line falls into the upright and runs down it.
+test "a drip that ran down the stroke leaves no streak in its place" {
+  var inside = Inside(200)
+  draw(edit inside, 0, Point(100.0, 50.0), Point(180.0, 50.0))
+  run_for(edit inside, each(0, 6, 12, 24))
+  draw(edit inside, 1, Point(140.0, 20.0), Point(140.0, 90.0))
+  run_for(edit inside, each(0, 60, 400))
+  inside.take_back(1)
+  for row in [28, 75, 85] {
+    expect mist_in_row(inside, row)[136..145].all(mist => mist == 160)
+  }
+
+  expect mist_in_row(inside, 50)[100..180].all(mist => mist < 10)
+}

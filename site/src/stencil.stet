@@ -6,7 +6,9 @@ const tile_side = 32
 
 pub type Stencil { side: Side, cells: List<Bool> }
 
-pub fn Stencil.new(side: Side) -> Stencil { Stencil { side, cells: List.filled(side * side, false) } }
+pub fn Stencil.new(side: Side) -> Stencil {
+  Stencil { side, cells: List.filled(side * side, false) }
+}
 
 // Adds every cell that a disc covers at all.
 pub fn Stencil.add(edit self, center: Point, radius: F64) {
@@ -17,6 +19,18 @@ pub fn Stencil.add(edit self, center: Point, radius: F64) {
       if not @cells[cell] and coverage(center, radius, column, row) > 0 { @cells[cell] = true }
     }
   }
+}
+
+// Whether it has a cell that a disc covers at all.
+pub fn Stencil.touches(self, center: Point, radius: F64) -> Bool {
+  patch = patch_around(center, radius, @side)
+  for row in patch.top..patch.bottom {
+    for column in patch.left..patch.right {
+      if @cells[row * @side + column] and coverage(center, radius, column, row) > 0 { return true }
+    }
+  }
+
+  false
 }
 
 // Returns small squares that cover the pane.

@@ -64,7 +64,13 @@ fn Strip.air_until(edit self, tick: Int) {
   misted = turns.ceil_div(turns_to_mist) - @turns.ceil_div(turns_to_mist)
   faded = turns.ceil_div(turns_to_fade) - @turns.ceil_div(turns_to_fade)
   for edit wetness in @wetness { wetness = u8(max(wetness - dried, 0)) }
-  for edit mist in @mist { mist = u8(Int(resting_mist).clamp(mist - dried, mist + misted)) }
-  for edit smudge in @smudge { smudge = u8(max(smudge - faded, min(smudge, faintest_smudge))) }
+  for edit mist in @mist {
+    mist = u8(Int(resting_mist).clamp(mist - dried, mist + misted))
+  }
+
+  for edit smudge in @smudge {
+    smudge = u8(max(smudge - faded, min(smudge, faintest_smudge)))
+  }
+
   @turns = turns
 }

@@ -1,0 +1,82 @@
+// Takes one of the visitor's strokes off the glass, with its ghost and its beads.
+import ./glass { Glass, track_share }
+import ./history { Mark }
+import ./pane { Pane, Side }
+import ./stencil { Stencil }
+import ./strip { Strip }
+
+// A drip also clears the mist on its way between two marks, up to this far from them.
+const drip_stride = 1.5
+
+// Leaves the glass under a stroke as it would be if that had never been drawn.
+pub fn erase(edit glass: Glass, stroke: Int) {
+  marks = glass.history.marks()
+  own = marks.filter(mark => mark.is_of(stroke))
+  var stencil = Stencil(glass.pane.side)
+  for mark in own { stencil.add(mark.center, mark.radius) }
+
+  // A track that ran along the stroke goes too, or it would show where that was.
+  is_along = tracks_along(marks, stroke, glass.pane.side)
+  var kept = List<Mark>()
+  for i, mark in marks {
+    if is_along[i] {
+      stencil.add(mark.center, mark.radius + drip_stride)
+    } else if not mark.is_of(stroke) {
+      kept.push(mark)
+    }
+  }
+
+  // A bead that has only begun to creep has cleared a spot, but made no mark.
+  for bead in glass.beads.take_along(own) { stencil.add(bead.at, bead.radius()) }
+  work_out_again(edit glass.pane, stencil, kept, glass.history.now)
+  glass.history.rewrite(kept)
+}
+
+// Going a tile at a time saves trying every mark on every row.
+fn work_out_again(edit pane: Pane, stencil: Stencil, marks: [Mark], now: Int) {
+  for tile in stencil.tiles() {
+    runs = stencil.runs_in(tile)
+    if runs.is_empty() { continue }
+    near = marks.filter(mark => mark.patch.overlaps(tile))
+    for run in runs { pane.restore(Strip.after(near, run, now)) }
+  }
+}
+
+// Says which marks a drip made while it touched the stroke, unless it ran straight across.
+fn tracks_along(marks: [Mark], stroke: Int, side: Side) -> List<Bool> {
+  var is_along = List.filled(marks.size, false), is_on_stroke = List.filled(marks.size, false)
+  var drawn = Stencil(side), stroke_radius: F64? = none
+
+  // For each cell that a drip from elsewhere has reached, how high it was when it met the stroke.
+  var came_in_at = Map<Int, F64>()
+  for i, mark in marks {
+    if mark.is_of(stroke) {
+      drawn.add(mark.center, mark.radius)
+      stroke_radius = mark.radius
+    }
+
+    :drip(from, to) = mark.cause else continue
+    bead_radius = mark.radius / track_share
+    if stroke_radius is some(radius) and drawn.touches(mark.center, bead_radius) {
+      is_on_stroke[i] = true
+      longest_crossing = 2.5 * (radius + bead_radius)
+      if came_in_at.get(from) is some(y) and mark.center.y - y <= longest_crossing {
+        came_in_at[to] = y
+      } else {
+        is_along[i] = true
+      }
+    } else {
+      came_in_at[to] = mark.center.y
+    }
+  }
+
+  // To have crossed, it also has to have come out again.
+  var leading_out = Set<Int>()
+  for i, mark in reverse marks {
+    :drip(from, to) = mark.cause else continue
+    if is_on_stroke[i] and not leading_out.has(to) { is_along[i] = true }
+    if not is_along[i] { leading_out.add(from) }
+  }
+
+  is_along
+}
