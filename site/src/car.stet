@@ -117,15 +117,12 @@ pub fn lift(id: Int) {
 fn is_touching(id: Int) -> Bool { @windshield.inside.fingers.has(id) }
 
 fn start_stroke(id: Int, with_tip: Tip, at: Point) {
-  @windshield.inside.press(id, with_tip, at)
-  @sketch.start(id, with_tip.radius, at)
+  stroke = @sketch.start(id, with_tip, at)
+  @windshield.inside.press(id, with_tip, at, stroke: stroke)
   if @hint == Hint.draw { @hint = :breathe }
 }
 
-fn slip_off(id: Int) {
-  @windshield.inside.slip_off(id)
-  @sketch.finish(id)
-}
+fn slip_off(id: Int) { @windshield.inside.slip_off(id) }
 
 // A deep breath starts low on the glass, and reaches past every corner of the frame.
 pub fn breathe() {
@@ -150,7 +147,7 @@ fn exhale(center: Point, reach: F64) {
 pub fn swap(take drawing: Drawing) -> Displaced {
   claim identical(@windshield.inside, drawing.inside) and identical(@sketch, drawing.sketch)
   claim result.drawing.inside.still_shows(old @windshield.inside)
-  claim identical(result.drawing.sketch.strokes, old @sketch.strokes)
+  claim result.drawing.sketch.has_the_strokes_of(old @sketch)
 
   var earlier = Drawing {
     inside: replace(edit @windshield.inside, drawing.inside),

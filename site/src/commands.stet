@@ -69,8 +69,9 @@ action save_photo() {
 action copy_link() {
   skip if running
 
-  if car.sketch.strokes.is_empty() { return toasts.show("Draw your secret first.") }
-  text = message.encode(car.sketch.strokes) else return toasts.show(
+  lines = car.sketch.lines()
+  if lines.is_empty() { return toasts.show("Draw your secret first.") }
+  text = message.encode(lines) else return toasts.show(
     "That's too much for a link. Clean the glass, and draw less.",
     kind: :warning,
   )

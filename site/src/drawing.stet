@@ -17,14 +17,12 @@ pub fn Drawing.of_message(strokes: [Stroke]) -> Drawing {
   drawing
 }
 
-// Whether it has no stroke and no ghost, so that nothing is lost if it's thrown away.
+// Whether it has no ghost, and no stroke even to put back, so that it's no loss if it's thrown away.
 pub fn Drawing.is_blank(self) -> Bool {
-  @sketch.strokes.is_empty() and @inside.glass.pane.smudge.all(smudge => smudge == 0)
+  @sketch.drawn == 0 and @inside.glass.pane.smudge.all(smudge => smudge == 0)
 }
 
 pub fn Drawing.lift_fingers(edit self) {
-  for id in @inside.fingers.keys() {
-    @inside.lift(id)
-    @sketch.finish(id)
-  }
+  for id in @inside.fingers.keys() { @inside.lift(id) }
+  @sketch.finish_all()
 }

@@ -1,4 +1,5 @@
-// A record of what the visitor has drawn, from which a link is made.
+// A record of what the visitor has drawn, from which a link is made and a stroke is put back.
+import ./finger { Tip }
 import ./frame { Frame }
 import ./point { Point }
 import ./stroke { Stroke }
@@ -6,22 +7,49 @@ import ./stroke { Stroke }
 // Points that are closer together than this would only make the link longer.
 const least_spacing = 4.0
 
+// A stroke has a part for each time that its finger came into the picture.
+pub data Part {
+  // Strokes are numbered from 0, in the order that they began.
+  stroke: Int,
+  tip: Tip,
+  // What goes in the link.
+  line: Stroke,
+  // Every place that the finger was moved to, so that it can go just the same way again.
+  moves: List<Point>,
+  ends_at_edge: Bool = false,
+}
+
 pub type Sketch {
-  pub readonly strokes: List<Stroke> = [],
-  // For each finger that's down, the index of its stroke.
+  // These stay in the order that they began, even while some are taken back.
+  parts: List<Part> = [],
+  // How many strokes there are. The first `kept` are on the glass, and the rest can be put back.
+  pub readonly drawn: Int = 0,
+  pub readonly kept: Int = 0,
+  // For each finger that hasn't let go, the index of its latest part.
   unfinished: Map<Int, Int> = Map(),
 }
 
 pub fn Sketch.new() -> Sketch { Sketch {} }
 
-// Every earlier point is still in its stroke, and every new one is in the picture.
+// Returns what goes in a link.
+pub fn Sketch.lines(self) -> List<Stroke> {
+  @parts.filter(part => part.stroke < @kept).map(part => part.line)
+}
+
+// It has the same strokes on the glass, and the same ones to put back.
+pub spec fn Sketch.has_the_strokes_of(self, other: Sketch) -> Bool {
+  identical(@parts, other.parts) and @kept == other.kept and @drawn == other.drawn
+}
+
+// Every earlier point is still in its line, and every new one is in the picture.
 pub spec fn Sketch.has_grown_within(self, frame: Frame, earlier: Sketch) -> Bool {
   opaque
 
-  @strokes.size >= earlier.strokes.size and every i, stroke in @strokes {
-    kept = if i < earlier.strokes.size { earlier.strokes[i].points.size } else { 0 }
-    stroke.points.size >= kept and every j, point in stroke.points {
-      if j < kept { identical(point, earlier.strokes[i].points[j]) } else { frame.shows(point) }
+  (lines, before) = (@lines(), earlier.lines())
+  lines.size >= before.size and every i, line in lines {
+    kept = if i < before.size { before[i].points.size } else { 0 }
+    line.points.size >= kept and every j, point in line.points {
+      if j < kept { identical(point, before[i].points[j]) } else { frame.shows(point) }
     }
   }
 }
@@ -32,13 +60,21 @@ pub proof fn growth_adds_up(frame: Frame, first: Sketch, second: Sketch, third: 
   }
 }
 
-pub fn Sketch.start(edit self, id: Int, radius: F64, at: Point) {
+// Starts a part, and returns the number of its stroke. That's a new one if the finger had let go.
+pub fn Sketch.start(edit self, id: Int, tip: Tip, at: Point) -> Int {
   claim every frame: Frame {
     if frame.shows(at) { @has_grown_within(frame, old self) }
   }
 
-  @unfinished[id] = @strokes.size
-  @strokes.push(Stroke { radius, points: [at] })
+  stroke = if @unfinished.get(id) is some(index) { @parts[index].stroke } else { @kept }
+  if stroke == @kept {
+    @parts.retain(part => part.stroke < stroke)
+    (@kept, @drawn) = (stroke + 1, stroke + 1)
+  }
+
+  @unfinished[id] = @parts.size
+  @parts.push(Part { stroke, tip, line: Stroke { radius: tip.radius, points: [at] }, moves: [at] })
+  stroke
 }
 
 // A stroke that leaves the picture has to reach the edge, however near its last point was.
@@ -48,9 +84,30 @@ pub fn Sketch.extend(edit self, id: Int, to: Point, is_leaving: Bool) {
   }
 
   index = @unfinished.get(id) else return
-  edit points = @strokes[index].points
+  edit part = @parts[index]
+  part.moves.push(to)
+  part.ends_at_edge = is_leaving
+  edit points = part.line.points
   gap = points[points.size - 1].distance_to(to)
   if gap >= least_spacing or (is_leaving and gap > 0.0) { points.push(to) }
 }
 
 pub fn Sketch.finish(edit self, id: Int) { _ = @unfinished.swap_remove(id) }
+
+pub fn Sketch.finish_all(edit self) { @unfinished = Map() }
+
+// Returns the number of the stroke that was taken back, if there was one.
+pub fn Sketch.take_back(edit self) -> Int? {
+  if @kept == 0 { return none }
+  @finish_all()
+  @kept -= 1
+  @kept
+}
+
+// Returns the parts of the stroke that was put back, if there was one.
+pub fn Sketch.put_back(edit self) -> List<Part> {
+  if @kept == @drawn { return [] }
+  stroke = @kept
+  @kept += 1
+  @parts.filter(part => part.stroke == stroke)
+}
