@@ -7,16 +7,18 @@ import ./car
 import ./commands
 import ./dashboard { Dashboard }
 import ./drawing { Drawing }
+import ./erasing
 import ./finger { Finger }
 import ./help { Help }
 import ./inside { Inside }
 import ./opening
+import ./pane { Pane }
 import ./picture { Picture }
 import ./sketch { Sketch }
 import ./windshield { Windshield }
 
-// A drawing goes only by time, breath or cleaning. These claims cover every handler and task, and
-// leave the wipers no way round those in car.stet and commands.stet. Time has just one way in.
+// A drawing goes only by time, breath, cleaning or Take back. These claims cover every handler and
+// task, and leave the wipers no way round those in car.stet and commands.stet. Time has one way in.
 claim never uses Inside.tick except [Windshield.tick]
 claim never uses Windshield.tick except [car.tick]
 claim never uses car.tick except [picture.catch_up]
@@ -28,9 +30,17 @@ claim never uses Drawing.blank except [commands.clean, opening.read_link]
 claim never uses car.swap except [commands.clean, opening.read_link]
 claim never uses commands.clean except [commands.run]
 
-// Only these two draw or add to a link, and they claim that it's all in the picture.
-claim never uses Finger.press except [car.press, car.drag]
-claim never uses Finger.drag except [car.drag]
+// Part of the glass is erased only by Take back, which takes the stroke out of the link too.
+claim never uses Pane.restore except [erasing.erase]
+claim never uses erasing.erase except [car.take_back]
+claim never uses Sketch.take_back except [car.take_back]
+claim never uses car.take_back except [commands.run]
+
+// Only these draw or add to a link. The first two claim that it's all in the picture, and Put back
+// only repeats what they drew.
+claim never uses Finger.press except [car.press, car.drag, car.put_back]
+claim never uses Finger.drag except [car.drag, car.put_back]
+claim never uses Sketch.put_back except [car.put_back]
 claim never uses Sketch.start except [car.press, car.drag]
 claim never uses Sketch.extend except [car.drag]
 

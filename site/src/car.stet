@@ -1,5 +1,6 @@
-// The page's state, and all the ways to change it. Only `swap` replaces the drawing. Each other
-// public function claims that it doesn't, and a new one should too.
+// The page's state, and all the ways to change it. Only `swap` replaces the drawing, and only
+// `take_back` removes part of it. Each other public function claims that it does neither, and a new
+// one should too.
 import ./drawing { Drawing }
 import ./finger { Tip }
 import ./frame { Frame }
@@ -16,6 +17,9 @@ const puff_reach = 80.0
 // The page draws its opening picture with this finger, whole even if the window hides some of it.
 // No pointer has its id.
 pub const unseen_finger = -2
+
+// This one draws a stroke that's put back.
+const returning_finger = -4
 
 // What the visitor might try next.
 pub table Hint | words: Str {
@@ -38,6 +42,8 @@ pub var tip = Tip.finger
 pub var hint: Hint? = :draw
 
 pub live wiper_speed = @windshield.outside.wipers.speed
+pub live can_take_back = @sketch.kept > 0
+pub live can_put_back = @sketch.kept < @sketch.drawn
 
 // This is only for the page's start. Later, the glass is replaced by `swap`, so that it's kept.
 fn first_windshield() -> Windshield { Windshield(Frame.fitting(1.0, 1.0)) }
@@ -123,6 +129,29 @@ fn start_stroke(id: Int, with_tip: Tip, at: Point) {
 }
 
 fn slip_off(id: Int) { @windshield.inside.slip_off(id) }
+
+pub fn take_back() {
+  stroke = @sketch.take_back() else return
+  for id in @held.keys() { lift(id) }
+  @windshield.inside.take_back(stroke)
+}
+
+// The finger goes where it went before, whatever the picture shows now.
+pub fn put_back() {
+  claim @windshield.inside.still_shows(old @windshield.inside)
+  claim @windshield.inside.water() == old @windshield.inside.water()
+
+  edit inside = @windshield.inside
+  for part in @sketch.put_back() {
+    inside.press(returning_finger, part.tip, part.moves[0], stroke: part.stroke)
+    for to in part.moves[1..] { inside.drag(returning_finger, to) }
+    if part.ends_at_edge {
+      inside.slip_off(returning_finger)
+    } else {
+      inside.lift(returning_finger)
+    }
+  }
+}
 
 // A deep breath starts low on the glass, and reaches past every corner of the frame.
 pub fn breathe() {

@@ -20,13 +20,16 @@ pub table Command  | label: Str          | keys: Str {
   copy_link        | "Send as a secret"  | "l"
   toggle_sound     | "Sound"             | "s"
   help             | "Help"              | "?"
+  take_back        | "Take back"         | "z"
+  put_back         | "Put back"          | "y"
 }
 
-pub live keyed = Command.all.map(command => shortcuts.Command {
-  id: command,
-  label: command.label,
-  keys: command.keys,
-})
+pub live keyed = Command.all.map(command => shortcut(command, command.keys))
+  + [shortcut(:take_back, "mod+z"), shortcut(:put_back, "mod+shift+z")]
+
+fn shortcut(command: Command, keys: Str) -> shortcuts.Command<Command> {
+  shortcuts.Command { id: command, label: command.label, keys }
+}
 
 pub var shows_help = false
 
@@ -41,6 +44,8 @@ pub fn run(command: Command) {
     :breathe => car.breathe()
     :next_tip => car.choose_tip(Tip.all[(Int(car.tip) + 1) % Tip.all.size])
     :next_wiper_speed => car.set_wipers(Speed.all[(Int(car.wiper_speed) + 1) % Speed.all.size])
+    :take_back => car.take_back()
+    :put_back => car.put_back()
     :clean => clean()
     :save_photo => save_photo()
     :copy_link => copy_link()
@@ -72,7 +77,7 @@ action copy_link() {
   lines = car.sketch.lines()
   if lines.is_empty() { return toasts.show("Draw your secret first.") }
   text = message.encode(lines) else return toasts.show(
-    "That's too much for a link. Clean the glass, and draw less.",
+    "That's too much for a link. Take back some strokes, and try again.",
     kind: :warning,
   )
 

@@ -1,6 +1,6 @@
-import test_tabs { role, wait }
+import test_tabs { css, role, wait }
 
-import ./helpers { brightness, canvas, draw, is_clear, open_car }
+import ./helpers { brightness, canvas, draw, is_clear, open_car, send }
 
 with test_tabs
 
@@ -86,4 +86,27 @@ test "sound starts off, and can be switched on and off again and again" {
     tab.click("Sound")
     wait(100ms)
   }
+}
+
+test "Take back and Put back work by button and by each of their keys, and Help lists those" {
+  tab = open_car()
+  for x in [100.0, 200.0] { draw(tab, [(x, 50.0)]) }
+  for (take_back, put_back) in [
+    ("z", "y"), ("ctrl+z", "ctrl+shift+z"), ("meta+z", "meta+shift+z"),
+  ] {
+    tab.press(take_back)
+    expect send(tab) == [[(100.0, 150.0)]]
+    tab.press(put_back)
+    expect send(tab) == [[(100.0, 150.0)], [(200.0, 150.0)]]
+  }
+
+  // The keys still work once the button that has the focus is disabled.
+  for _ in 0..2 { tab.click("Take back") }
+  expect tab.is_disabled("Take back")
+  tab.press("y")
+  tab.click("Put back")
+  expect tab.is_disabled("Put back") and send(tab).size == 2
+  tab.press("?")
+  expect tab.texts(css("dialog dt"))[8..] == ["Take back", "Put back", "Take back", "Put back"]
+  expect tab.texts(css("dialog dd"))[8..] == ["Z", "Y", "Ctrl Z", "Ctrl Shift Z"]
 }

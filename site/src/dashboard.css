@@ -93,13 +93,15 @@ fieldset button[aria-pressed="true"] {
   place-content: center;
   justify-items: center;
   gap: 0.2rem;
-  width: min(3.2rem, 11vw);
+  width: 3.4rem;
   min-width: 0;
   height: 2.8rem;
+  padding: 0;
   border-radius: 0.7rem;
   color: #9aa6c2;
   font-size: 0.68rem;
   line-height: 1;
+  white-space: nowrap;
 }
 
 .tools :global(svg) {
@@ -112,12 +114,12 @@ fieldset button[aria-pressed="true"] {
 }
 
 @media (hover: hover) {
-  button.plain:hover:not([aria-pressed="true"]) {
+  button.plain:hover:not([aria-pressed="true"], :disabled) {
     color: #f4f7ff;
   }
 }
 
-@media (width < 62rem) {
+@media (width < 70rem) {
   footer {
     grid-template-columns: 1fr auto;
     padding-inline: 0.75rem;
@@ -136,14 +138,38 @@ fieldset button[aria-pressed="true"] {
   }
 }
 
-@media (width < 32rem) {
-  footer,
-  .controls {
-    gap: 0.6rem 0.4rem;
+/* The tools need a whole row, so the title goes on one small line below them. */
+@media (width < 35rem) {
+  footer {
+    grid-template-columns: minmax(0, 1fr);
+    row-gap: 0.4rem;
+    padding-bottom: 0.5rem;
   }
 
+  h1 {
+    order: 1;
+    text-align: center;
+  }
+
+  h1 em {
+    display: inline;
+    font-size: inherit;
+  }
+
+  .tools {
+    justify-content: space-between;
+  }
+
+  .tools button {
+    flex: auto;
+    width: auto;
+  }
+}
+
+@media (width < 32rem) {
   .controls {
     justify-content: space-between;
+    gap: 0.4rem;
   }
 
   fieldset button {
@@ -174,8 +200,21 @@ fieldset button[aria-pressed="true"] {
     gap: 0.5rem;
   }
 
-  fieldset button,
+  fieldset button {
+    width: min(3rem, 5vw);
+  }
+
+  .breathe {
+    padding-inline: 1.4vw;
+    font-size: 0.9rem;
+  }
+
+  .tools {
+    flex: 0 1 24rem;
+  }
+
   .tools button {
-    width: min(3rem, 6.2vw);
+    flex: auto;
+    width: auto;
   }
 }

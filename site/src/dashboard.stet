@@ -20,6 +20,12 @@ pub view Dashboard() {
       <WiperSwitch/>
     </div>
     <div class="tools">
+      <Tool command={:take_back} caption="Take back" disabled={not car.can_take_back}>
+        <Icon name={icons.undo_2}/>
+      </Tool>
+      <Tool command={:put_back} caption="Put back" disabled={not car.can_put_back}>
+        <Icon name={icons.redo_2}/>
+      </Tool>
       <Tool command={:clean} caption="Clean"><Icon name={icons.spray_can}/></Tool>
       <Tool command={:save_photo} caption="Photo"><Icon name={icons.camera}/></Tool>
       <Tool command={:copy_link} caption="Send"><Icon name={icons.send}/></Tool>
@@ -63,8 +69,9 @@ view TipChoice() {
 }
 
 view WiperSwitch() {
-  // These buttons neither clean the glass, nor rub it, nor fog it.
+  // These buttons neither clean the glass, nor take anything back, nor rub it, nor fog it.
   claim never uses car.swap
+  claim never uses car.take_back
   claim never uses Glass.rub
   claim never uses Inside.breathe
 

@@ -87,3 +87,15 @@ test "the controls fit a small phone either way up, and leave most of it to the 
     expect tab.bounding_box(canvas()).height > 0.72 * F64(height)
   }
 }
+
+test "on a phone of 360 by 640, no control is cut off or overlaps, and the picture is 480 tall" {
+  tab = open_car()
+  tab.resize(360, 640)
+  boxes = [tab.bounding_box(canvas())] + tab.bounding_boxes(css("footer button, h1"))
+  expect boxes.size == 16 and boxes[0].height >= 480.0
+  expect not tab.overflows_horizontally(css("html, .tools button"))
+  for i, box in boxes {
+    expect box.x >= 0.0 and box.x + box.width <= 360.0 and box.y + box.height <= 640.0
+    expect not boxes[..i].any(other => other.overlaps(box))
+  }
+}

@@ -13,6 +13,11 @@ pub view Help() {
       "the glass will run, along a wet track if it can find one."
     </p>
     <p>
+      <strong>"Take back a slip. "</strong>
+      "Take back removes your latest stroke, with its beads and its ghost, and then the one before. "
+      "Put back draws them again, until you draw something new."
+    </p>
+    <p>
       <strong>"Breathe. "</strong>
       "The fog comes back, and with it the ghost of all that was drawn there. With a mouse, a right "
       "click breathes on one spot."
@@ -23,8 +28,8 @@ pub view Help() {
     </p>
     <p>
       <strong>"Send a secret. "</strong>
-      "That copies a link to all that you've drawn since the glass was last cleaned. Whoever opens "
-      "it sees only fog, until they breathe."
+      "That copies a link to all that you've drawn and kept since the glass was last cleaned. "
+      "Whoever opens it sees only fog, until they breathe."
     </p>
     <p class="keys">
       "To draw by keyboard, Tab to the glass, hold Space and use the arrow keys. Enter breathes on "
