@@ -4,6 +4,9 @@ import ./point { Point }
 
 const lifetime_ticks = 96
 
+// Within this share of its reach, a breath fogs even clear glass as thickly as it can be.
+const full_share = 0.65
+
 pub type Breath { pub readonly center: Point, pub readonly reach: F64, age: Int = 0 }
 
 pub fn Breath.new(center: Point, reach: F64) -> Breath { Breath { center, reach } }
@@ -25,6 +28,9 @@ pub fn Breath.spread(edit self, edit glass: Glass) {
   earlier_radius = @radius()
   @age += 1
   glass.fog(@center, @radius())
+  if @is_spent() {
+    glass.history.forget_drips(@center, full_share * @reach, lifetime_ticks)
+  }
 
   // A still bead is fed as the edge of the breath passes it.
   glass.beads.feed(glass.pane, @center, earlier_radius, @radius())

@@ -1,22 +1,26 @@
 // Takes one of the visitor's strokes off the glass, with its ghost and its beads.
 import ./glass { Glass, track_share }
 import ./history { Mark }
-import ./pane { Pane, Side }
+import ./pane { Pane, Patch, Side }
 import ./stencil { Stencil }
 import ./strip { Strip }
 
 // A drip also clears the mist on its way between two marks, up to this far from them.
 const drip_stride = 1.5
 
+// No bead or drip that touches a stroke reaches this far from it.
+const margin: Int = 24
+
 // Leaves the glass under a stroke as it would be if that had never been drawn.
 pub fn erase(edit glass: Glass, stroke: Int) {
-  marks = glass.history.marks()
+  (marks, side) = (glass.history.marks(), glass.pane.side)
   own = marks.filter(mark => mark.is_of(stroke))
-  var stencil = Stencil(glass.pane.side)
+  var stencil = Stencil(side)
   for mark in own { stencil.add(mark.center, mark.radius) }
 
   // A track that ran along the stroke goes too, or it would show where that was.
-  is_along = tracks_along(marks, stroke, glass.pane.side)
+  area = surroundings(own, side)
+  is_along = tracks_along(marks, stroke, area, side)
   var kept = List<Mark>()
   for i, mark in marks {
     if is_along[i] {
@@ -28,22 +32,31 @@ pub fn erase(edit glass: Glass, stroke: Int) {
 
   // A bead that has only begun to creep has cleared a spot, but made no mark.
   for bead in glass.beads.take_along(own) { stencil.add(bead.at, bead.radius()) }
-  work_out_again(edit glass.pane, stencil, kept, glass.history.now)
+  work_out_again(edit glass.pane, stencil, area, kept, glass.history.now)
   glass.history.rewrite(kept)
 }
 
-// Going a tile at a time saves trying every mark on every row.
-fn work_out_again(edit pane: Pane, stencil: Stencil, marks: [Mark], now: Int) {
-  for tile in stencil.tiles() {
-    runs = stencil.runs_in(tile)
-    if runs.is_empty() { continue }
-    near = marks.filter(mark => mark.patch.overlaps(tile))
-    for run in runs { pane.restore(Strip.after(near, run, now)) }
+// Works out the stencil's cells in an area from the marks alone. It halves the area until that's
+// one short row, which saves trying every mark on every row.
+fn work_out_again(edit pane: Pane, stencil: Stencil, area: Patch, marks: [Mark], now: Int) {
+  if not stencil.has_any_in(area) { return }
+  near = marks.filter(mark => mark.patch.overlaps(area))
+  (width, height) = (area.right - area.left, area.bottom - area.top)
+  if width > max(height, 40) {
+    middle = area.left + width / 2
+    work_out_again(edit pane, stencil, Patch { ..area, right: middle }, near, now)
+    work_out_again(edit pane, stencil, Patch { ..area, left: middle }, near, now)
+  } else if height > 1 {
+    middle = area.top + height / 2
+    work_out_again(edit pane, stencil, Patch { ..area, bottom: middle }, near, now)
+    work_out_again(edit pane, stencil, Patch { ..area, top: middle }, near, now)
+  } else {
+    for run in stencil.runs_in(area) { pane.restore(Strip.after(near, run, now)) }
   }
 }
 
 // Says which marks a drip made while it touched the stroke, unless it ran straight across.
-fn tracks_along(marks: [Mark], stroke: Int, side: Side) -> List<Bool> {
+fn tracks_along(marks: [Mark], stroke: Int, area: Patch, side: Side) -> List<Bool> {
   var is_along = List.filled(marks.size, false), is_on_stroke = List.filled(marks.size, false)
   var drawn = Stencil(side), stroke_radius: F64? = none
 
@@ -56,6 +69,7 @@ fn tracks_along(marks: [Mark], stroke: Int, side: Side) -> List<Bool> {
     }
 
     :drip(from, to) = mark.cause else continue
+    if not mark.patch.overlaps(area) { continue }
     bead_radius = mark.radius / track_share
     if stroke_radius is some(radius) and drawn.touches(mark.center, bead_radius) {
       is_on_stroke[i] = true
@@ -74,9 +88,27 @@ fn tracks_along(marks: [Mark], stroke: Int, side: Side) -> List<Bool> {
   var leading_out = Set<Int>()
   for i, mark in reverse marks {
     :drip(from, to) = mark.cause else continue
+    if not mark.patch.overlaps(area) { continue }
     if is_on_stroke[i] and not leading_out.has(to) { is_along[i] = true }
     if not is_along[i] { leading_out.add(from) }
   }
 
   is_along
+}
+
+// Returns a patch that holds these marks, with a margin.
+fn surroundings(marks: [Mark], side: Side) -> Patch {
+  var left: Int = side, top: Int = side, right = 0, bottom = 0
+  for mark in marks {
+    (left, top) = (min(left, mark.patch.left - margin), min(top, mark.patch.top - margin))
+    (right, bottom) =
+      (max(right, mark.patch.right + margin), max(bottom, mark.patch.bottom + margin))
+  }
+
+  Patch {
+    left: u16(max(left, 0)),
+    top: u16(max(top, 0)),
+    right: u16(min(right, side)),
+    bottom: u16(min(bottom, side)),
+  }
 }

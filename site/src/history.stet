@@ -22,7 +22,9 @@ pub data Mark { cause: Cause, center: Point, radius: F64, patch: Patch, tick: In
 
 pub fn Mark.is_oily(self) -> Bool { @cause is :finger(_) | :ghost }
 
-pub fn Mark.is_of(self, stroke: Int) -> Bool { @cause == :finger(stroke) }
+pub fn Mark.is_of(self, stroke: Int) -> Bool {
+  @cause is :finger(some(number)) and number == stroke
+}
 
 pub type History {
   // How many ticks have passed.
@@ -46,6 +48,16 @@ pub fn History.tick(edit self) {
   oldest = @now - ticks_remembered
   @settled.append(replace(edit @recent, []))
   @settled.retain(mark => mark.is_oily() or mark.tick >= oldest)
+}
+
+// Drips make most of the marks, so those that a breath has hidden for good aren't kept.
+pub fn History.forget_drips(edit self, center: Point, radius: F64, older_than: Int) {
+  latest = @now - older_than
+  @settled.retain(
+    mark => mark.cause is not :drip(_, _)
+      or mark.tick >= latest
+      or mark.center.distance_to(center) > radius
+  )
 }
 
 // Puts other marks in place of all that it has.

@@ -318,3 +318,18 @@ test "a drip that ran down the stroke leaves no streak in its place" {
 
   expect mist_in_row(inside, 50)[100..180].all(mist => mist < 10)
 }
+
+test "a track that has been forgotten, after a breath or with age, doesn't come back" {
+  is_breathed_on = each(true, false)
+  var inside = Inside(60)
+  inside.glass.beads.add(Bead { at: Point(30.0, 5.0), water: 250_000 })
+  pass(edit inside, 4)
+  inside.glass.beads = Beads()
+  if is_breathed_on { inside.breathe(Point(30.0, 30.0), 80.0) }
+  pass(edit inside, if is_breathed_on { 2 } else { 242 })
+  expect inside.glass.history.marks().all(mark => mark.cause is :breath)
+  before = copy inside.glass.pane.mist
+  draw(edit inside, 0, Point(10.0, 30.0), Point(50.0, 30.0))
+  inside.take_back(0)
+  expect inside.glass.pane.mist == before
+}

@@ -219,7 +219,9 @@ pub fn patch_around(center: Point, radius: F64, side: Side) -> Patch {
 
 // Returns how fully a disc covers a cell. Its edge is soft, so that strokes aren't jagged.
 pub fn coverage(center: Point, radius: F64, column: u16, row: u16) -> u8 {
-  level(0.5 + (radius - center.distance_to(Point(F64(column) + 0.5, F64(row) + 0.5))) / 2.4)
+  // Making a Point here would take most of the time.
+  (across, down) = (center.x - (F64(column) + 0.5), center.y - (F64(row) + 0.5))
+  level(0.5 + (radius - (across * across + down * down).sqrt()) / 2.4)
 }
 
 // Turns a share from 0 to 1 into the nearest byte.

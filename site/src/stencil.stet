@@ -2,8 +2,6 @@
 import ./pane { Patch, Side, coverage, patch_around }
 import ./point { Point }
 
-const tile_side = 32
-
 pub type Stencil { side: Side, cells: List<Bool> }
 
 pub fn Stencil.new(side: Side) -> Stencil {
@@ -33,29 +31,21 @@ pub fn Stencil.touches(self, center: Point, radius: F64) -> Bool {
   false
 }
 
-// Returns small squares that cover the pane.
-pub fn Stencil.tiles(self) -> List<Patch> {
-  var tiles = List<Patch>()
-  for top in 0..@side by tile_side {
-    for left in 0..@side by tile_side {
-      (right, bottom) = (min(left + tile_side, @side), min(top + tile_side, @side))
-      tiles.push(Patch { left: u16(left), top: u16(top), right: u16(right), bottom: u16(bottom) })
-    }
+pub fn Stencil.has_any_in(self, patch: Patch) -> Bool {
+  for row in patch.top..patch.bottom {
+    if @cells[row * @side + patch.left..row * @side + patch.right].has(true) { return true }
   }
 
-  tiles
+  false
 }
 
-// Returns the cells that it has in a tile, as patches that are each one row tall.
-pub fn Stencil.runs_in(self, tile: Patch) -> List<Patch> {
-  var runs = List<Patch>()
-  for row in tile.top..tile.bottom {
-    var left = tile.left
-    for right in tile.left..=tile.right {
-      if right < tile.right and @cells[row * @side + right] { continue }
-      if left < right { runs.push(Patch { left, top: row, right, bottom: row + 1 }) }
-      left = right + 1
-    }
+// Returns the cells that it has in a patch of one row, as runs with no gaps.
+pub fn Stencil.runs_in(self, patch: Patch) -> List<Patch> {
+  var runs = List<Patch>(), left = patch.left
+  for right in patch.left..=patch.right {
+    if right < patch.right and @cells[patch.top * @side + right] { continue }
+    if left < right { runs.push(Patch { ..patch, left, right }) }
+    left = right + 1
   }
 
   runs

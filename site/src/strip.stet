@@ -39,20 +39,34 @@ pub fn Strip.after(marks: [Mark], run: Patch, now: Int) -> Strip {
 
 // Does to the columns from `left` up to `right` what the mark did to the pane.
 fn Strip.apply(edit self, mark: Mark, left: u16, right: u16) {
+  (start, end) = (left - @left, right - @left)
   if mark.cause is :breath {
-    (start, end) = (left - @left, right - @left)
     first = Point(F64(left), F64(@row)) - mark.center
     return fog_row(edit @mist[start..end], @smudge[start..end], first, mark.radius)
   }
 
-  (is_oily, is_wet) = (mark.is_oily(), mark.cause is not :ghost)
-  for column in left..right {
-    (i, cover) = (column - @left, coverage(mark.center, mark.radius, column, @row))
-    if is_oily { @smudge[i] = max(@smudge[i], cover) }
-    if is_wet {
-      @mist[i] = min(@mist[i], 255 - cover)
-      @wetness[i] = max(@wetness[i], cover)
-    }
+  if mark.is_oily() { smear(edit @smudge[start..end], mark, left, @row) }
+  if mark.cause is not :ghost {
+    wipe(edit @mist[start..end], edit @wetness[start..end], mark, left, @row)
+  }
+}
+
+// A finger's marks overlap, so these two save most of their time by skipping what can't change.
+fn smear(edit smudge: [u8], mark: Mark, left: u16, row: u16) {
+  for i in 0..smudge.size {
+    if smudge[i] == 255 { continue }
+    smudge[i] = max(smudge[i], coverage(mark.center, mark.radius, u16(left + i), row))
+  }
+}
+
+fn wipe(edit mist: [u8], edit wetness: [u8], mark: Mark, left: u16, row: u16) {
+  require mist.size == wetness.size
+
+  for i in 0..mist.size {
+    if mist[i] == 0 and wetness[i] == 255 { continue }
+    cover = coverage(mark.center, mark.radius, u16(left + i), row)
+    mist[i] = min(mist[i], 255 - cover)
+    wetness[i] = max(wetness[i], cover)
   }
 }
 
