@@ -9,7 +9,9 @@ import ./dashboard { Dashboard }
 import ./drawing { Drawing }
 import ./erasing
 import ./finger { Finger }
+import ./glass { Glass }
 import ./help { Help }
+import ./history { History }
 import ./inside { Inside }
 import ./opening
 import ./pane { Pane }
@@ -35,6 +37,10 @@ claim never uses Pane.restore except [erasing.erase]
 claim never uses erasing.erase except [car.take_back]
 claim never uses Sketch.take_back except [car.take_back]
 claim never uses car.take_back except [commands.run]
+
+// It works from the glass's history. Only these two leave oil, and they claim to note it there.
+claim never uses Pane.smear except [Glass.rub, Glass.leave_ghost]
+claim never uses History.rewrite except [erasing.erase]
 
 // Only these draw or add to a link. The first two claim that it's all in the picture, and Put back
 // only repeats what they drew.

@@ -118,8 +118,17 @@ pub fn Beads.pick_up(edit self, center: Point, radius: F64) -> Water {
   water
 }
 
-// Removes and returns just the beads that lie on these marks, or within a cell of their edges.
+// Some part of the bead is on one of these marks, or within a cell of its edge.
+pub spec fn lies_along(bead: Bead, marks: [Mark]) -> Bool {
+  any mark in marks {
+    bead.at.distance_to(mark.center) < mark.radius + (bead.radius() + 1.0)
+  }
+}
+
+// Removes and returns just the beads that lie along these marks.
 pub fn Beads.take_along(edit self, marks: [Mark]) -> List<Bead> {
+  claim identical(@all, (old @all).filter(bead => not lies_along(bead, marks)))
+
   var taken = List<Bead>(), others = List<Bead>()
   for bead in @all {
     reach = bead.radius() + 1.0

@@ -18,9 +18,6 @@ const puff_reach = 80.0
 // No pointer has its id.
 pub const unseen_finger = -2
 
-// This one draws a stroke that's put back.
-const returning_finger = -4
-
 // What the visitor might try next.
 pub table Hint | words: Str {
   draw         | "Draw in the fog with your finger."
@@ -105,6 +102,7 @@ pub fn drag(id: Int, to: Point) {
   is_leaving = not @frame.shows(to)
   if not is_touching(id) { start_stroke(id, pointer.tip, start) }
   spec started = @sketch
+  prove started.has_grown_within(@frame, old @sketch)
   @windshield.inside.drag(id, end)
   @sketch.extend(id, end, is_leaving)
   proof growth_adds_up(@frame, old @sketch, started, @sketch)
@@ -131,26 +129,26 @@ fn start_stroke(id: Int, with_tip: Tip, at: Point) {
 fn slip_off(id: Int) { @windshield.inside.slip_off(id) }
 
 pub fn take_back() {
+  // The latest stroke leaves the link and the glass together, and no pointer goes on drawing.
+  claim @sketch.kept == max(old @sketch.kept - 1, 0)
+  claim Inside.take_back.calls.size == old @sketch.kept - @sketch.kept
+  claim before Inside.take_back(_, stroke) { stroke == old @sketch.kept - 1 }
+  claim if old @sketch.kept > 0 { @held.is_empty() }
+
   stroke = @sketch.take_back() else return
-  for id in @held.keys() { lift(id) }
-  @windshield.inside.take_back(stroke)
+  edit inside = @windshield.inside
+  for id in replace(edit @held, Map()).keys() { inside.lift(id) }
+  inside.take_back(stroke)
 }
 
 // The finger goes where it went before, whatever the picture shows now.
 pub fn put_back() {
+  claim @sketch.kept == min(old @sketch.kept + 1, @sketch.drawn)
   claim @windshield.inside.still_shows(old @windshield.inside)
   claim @windshield.inside.water() == old @windshield.inside.water()
 
-  edit inside = @windshield.inside
-  for part in @sketch.put_back() {
-    inside.press(returning_finger, part.tip, part.moves[0], stroke: part.stroke)
-    for to in part.moves[1..] { inside.drag(returning_finger, to) }
-    if part.ends_at_edge {
-      inside.slip_off(returning_finger)
-    } else {
-      inside.lift(returning_finger)
-    }
-  }
+  parts = @sketch.put_back()
+  @windshield.inside.redraw(parts)
 }
 
 // A deep breath starts low on the glass, and reaches past every corner of the frame.

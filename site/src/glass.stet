@@ -2,7 +2,7 @@
 // has touched it.
 import ./bead { Bead, Water }
 import ./beads { Beads }
-import ./history { Cause, History }
+import ./history { Cause, History, Mark }
 import ./pane { Pane, Side, patch_around }
 import ./point { Point }
 import ./running { outweighs_grip }
@@ -18,9 +18,19 @@ pub fn Glass.new(side: Side) -> Glass {
 
 pub spec fn Glass.water(self) -> Int { @pane.water() + @beads.water() }
 
+// The latest mark in its history is this one.
+spec fn Glass.has_noted(self, cause: Cause, center: Point, radius: F64) -> Bool {
+  patch = patch_around(center, radius, @pane.side)
+  identical(
+    @history.marks().last(),
+    some(Mark { cause, center, radius, patch, tick: @history.now }),
+  )
+}
+
 // Rubs a disc with a fingertip, and returns the water of the mist and beads that were there.
 pub fn Glass.rub(edit self, center: Point, radius: F64, stroke: Int?) -> Water {
   claim @water() + result == old @water()
+  claim @has_noted(:finger(stroke), center, radius)
 
   @note(:finger(stroke), center, radius)
   @pane.smear(center, radius)
@@ -29,6 +39,8 @@ pub fn Glass.rub(edit self, center: Point, radius: F64, stroke: Int?) -> Water {
 }
 
 pub fn Glass.leave_ghost(edit self, center: Point, radius: F64) {
+  claim @has_noted(:ghost, center, radius)
+
   @note(:ghost, center, radius)
   @pane.smear(center, radius)
 }

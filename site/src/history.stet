@@ -1,6 +1,6 @@
 // All that has touched the glass, in order. From it, any part of the glass can be worked out again
 // as it would be without one stroke.
-import ./pane { Patch }
+import ./pane { Patch, coverage, faintest_smudge }
 import ./point { Point }
 
 // After four minutes, the mist shows nothing of a breath or a drip.
@@ -26,6 +26,21 @@ pub fn Mark.is_of(self, stroke: Int) -> Bool {
   @cause is :finger(some(number)) and number == stroke
 }
 
+// Returns how much oil it left on a cell.
+pub spec fn Mark.oil_at(self, column: Int, row: Int) -> u8 {
+  if @is_oily() and @patch.has(column, row) {
+    coverage(@center, @radius, u16(column), u16(row))
+  } else {
+    0
+  }
+}
+
+// A cell's smudge has the ghost of every one of these marks, and of nothing else.
+pub spec fn is_ghost_of(smudge: u8, marks: [Mark], column: Int, row: Int) -> Bool {
+  (every mark in marks { smudge >= min(mark.oil_at(column, row), faintest_smudge) })
+    and (smudge == 0 or any mark in marks { smudge <= mark.oil_at(column, row) })
+}
+
 pub type History {
   // How many ticks have passed.
   pub readonly now: Int = 0,
@@ -33,10 +48,18 @@ pub type History {
   settled: List<Mark> = [],
   recent: List<Mark> = [],
 }
+  // No ghost is forgotten, except by taking back its stroke.
+  claim every method except [rewrite] {
+    every mark in old @marks() { not mark.is_oily() or @has(mark) }
+  }
 
 pub fn History.new() -> History { History {} }
 
 pub fn History.marks(self) -> List<Mark> { @settled + @recent }
+
+pub spec fn History.has(self, mark: Mark) -> Bool {
+  any other in @marks() { identical(other, mark) }
+}
 
 pub fn History.add(edit self, cause: Cause, center: Point, radius: F64, patch: Patch) {
   @recent.push(Mark { cause, center, radius, patch, tick: @now })

@@ -8,6 +8,7 @@ import ./glass { Glass }
 import ./pane { Side, ticks_per_turn }
 import ./point { Point }
 import ./running { outweighs_grip }
+import ./sketch { Part }
 import ./stroke { Stroke }
 
 pub const ticks_per_second = 60
@@ -71,6 +72,24 @@ pub fn Inside.slip_off(edit self, id: Int) {
 
 // The stroke's finger has to have been lifted.
 pub fn Inside.take_back(edit self, stroke: Int) { erasing.erase(edit @glass, stroke) }
+
+// Draws the parts of a stroke again, with a finger that goes just as the first one did.
+pub fn Inside.redraw(edit self, parts: [Part]) {
+  claim @water() == old @water()
+
+  for part in parts {
+    invariant @water() == old @water()
+
+    var finger = Finger.press(edit @glass, part.tip, part.moves[0], stroke: part.stroke)
+    for to in part.moves[1..] {
+      invariant @water() + finger.load == old @water()
+
+      finger.drag(edit @glass, to)
+    }
+
+    if part.ends_at_edge { finger.slip_off(edit @glass) } else { finger.lift(edit @glass) }
+  }
+}
 
 // Leaves the oil of some strokes without clearing any mist, as if they had been drawn long ago.
 pub fn Inside.leave_ghosts(edit self, strokes: [Stroke]) {

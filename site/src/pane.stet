@@ -30,6 +30,8 @@ pub type Pane {
   // The specks and scratches that beads catch on.
   roughness: List<u8>,
 }
+  claim @smudge.size == @side * @side
+
   // Only taking back a stroke can remove a ghost.
   claim every method except [restore] { @has_the_ghosts_of(old self) }
 
@@ -62,6 +64,8 @@ pub spec fn Pane.has_the_ghosts_of(self, earlier: Pane) -> Bool {
 pub spec fn Pane.is_as_clear_as(self, earlier: Pane) -> Bool {
   @mist.size == earlier.mist.size and every cell, mist in earlier.mist { @mist[cell] <= mist }
 }
+
+pub spec fn Pane.smudge_at(self, column: Int, row: Int) -> u8 { @smudge[row * @side + column] }
 
 // Returns the index of the cell that's nearest to a point.
 pub fn Pane.cell_at(self, point: Point) -> Int {
@@ -193,6 +197,18 @@ pub fn Pane.air_row(edit self, row: Int, turn: Int) {
 }
 
 pub fn Pane.restore(edit self, strip: Strip) {
+  require strip.row < @side and strip.left + strip.smudge.size <= @side
+  claim @side == old @side and every row in 0..@side {
+    every column in 0..@side {
+      @smudge[row * @side + column]
+        == if row == strip.row and 0 <= column - strip.left < strip.smudge.size {
+          strip.smudge[column - strip.left]
+        } else {
+          (old @smudge)[row * @side + column]
+        }
+    }
+  }
+
   start = strip.row * @side + strip.left
   for i in 0..strip.smudge.size {
     @mist[start + i] = strip.mist[i]
@@ -203,6 +219,10 @@ pub fn Pane.restore(edit self, strip: Strip) {
 
 // A rectangle of cells, which stops short of `right` and `bottom`.
 pub data Patch { left: u16, top: u16, right: u16, bottom: u16 }
+
+pub spec fn Patch.has(self, column: Int, row: Int) -> Bool {
+  @left <= column < @right and @top <= row < @bottom
+}
 
 pub fn Patch.overlaps(self, other: Patch) -> Bool {
   @top < other.bottom and other.top < @bottom and @left < other.right and other.left < @right

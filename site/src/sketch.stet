@@ -28,6 +28,15 @@ pub type Sketch {
   // For each finger that hasn't let go, the index of its latest part.
   unfinished: Map<Int, Int> = Map(),
 }
+  claim 0 <= @kept <= @drawn and every part in @parts { part.stroke < @drawn }
+
+  // No finger goes on drawing while a stroke is taken back.
+  claim every _, index in @unfinished { @kept == @drawn and 0 <= index < @parts.size }
+
+  // Only drawing changes a stroke, or forgets one that could be put back.
+  claim every method except [start, extend] {
+    identical(@parts, old @parts) and @drawn == old @drawn
+  }
 
 pub fn Sketch.new() -> Sketch { Sketch {} }
 
@@ -66,6 +75,9 @@ pub fn Sketch.start(edit self, id: Int, tip: Tip, at: Point) -> Int {
     if frame.shows(at) { @has_grown_within(frame, old self) }
   }
 
+  // What was taken back doesn't return to the link, though its number is used again.
+  claim @kept == @drawn and @lines().size == old @lines().size + 1
+
   stroke = if @unfinished.get(id) is some(index) { @parts[index].stroke } else { @kept }
   if stroke == @kept {
     @parts.retain(part => part.stroke < stroke)
@@ -98,6 +110,22 @@ pub fn Sketch.finish_all(edit self) { @unfinished = Map() }
 
 // Returns the number of the stroke that was taken back, if there was one.
 pub fn Sketch.take_back(edit self) -> Int? {
+  claim if old @kept == 0 {
+    result is none and identical(self, old self)
+  } else {
+    result == @kept and @kept == old @kept - 1
+  }
+
+  // The link loses every part of that stroke, and nothing else.
+  claim if result is some(stroke) {
+    identical(
+      @lines(),
+      (old @parts)
+        .filter(part => part.stroke < old @kept and part.stroke != stroke)
+        .map(part => part.line),
+    )
+  }
+
   if @kept == 0 { return none }
   @finish_all()
   @kept -= 1
@@ -106,8 +134,37 @@ pub fn Sketch.take_back(edit self) -> Int? {
 
 // Returns the parts of the stroke that was put back, if there was one.
 pub fn Sketch.put_back(edit self) -> List<Part> {
+  claim @kept == min(old @kept + 1, @drawn)
+  claim identical(result, @parts.filter(part => part.stroke == old @kept))
+
   if @kept == @drawn { return [] }
   stroke = @kept
   @kept += 1
   @parts.filter(part => part.stroke == stroke)
+}
+
+// Taking back any number of strokes, and then putting as many back, gives the very same link.
+pub proof fn putting_back_undoes_taking_back(sketch: Sketch, count: Int) {
+  require 0 <= count <= sketch.kept
+  claim identical(there_and_back(sketch, count).lines(), sketch.lines())
+}
+
+// It's only for that claim.
+fn there_and_back(take sketch: Sketch, count: Int) -> Sketch {
+  require 0 <= count <= sketch.kept
+  claim result.has_the_strokes_of(old sketch)
+
+  for taken in 0..count {
+    invariant sketch.kept == old sketch.kept - taken
+
+    _ = sketch.take_back()
+  }
+
+  for returned in 0..count {
+    invariant sketch.kept == old sketch.kept - count + returned
+
+    _ = sketch.put_back()
+  }
+
+  sketch
 }

@@ -1,5 +1,5 @@
 // Part of one row of the pane, worked out afresh from the marks that have been made on it.
-import ./history { Mark }
+import ./history { Mark, is_ghost_of }
 import ./pane {
   Patch, coverage, faintest_smudge, fog_row, resting_mist, ticks_per_turn, turns_to_fade,
   turns_to_mist,
@@ -18,6 +18,12 @@ pub type Strip {
 
 // Returns the top row of `run` as it is now, if nothing but these marks has ever touched it.
 pub fn Strip.after(marks: [Mark], run: Patch, now: Int) -> Strip {
+  require run.bottom == run.top + 1
+  claim result.row == run.top
+    and result.left == run.left
+    and result.smudge.size == run.right - run.left
+  claim every i, smudge in result.smudge { is_ghost_of(smudge, marks, run.left + i, run.top) }
+
   width = run.right - run.left
   var strip = Strip {
     row: run.top,
@@ -27,7 +33,11 @@ pub fn Strip.after(marks: [Mark], run: Patch, now: Int) -> Strip {
     smudge: List.filled(width, u8(0)),
   }
 
-  for mark in marks {
+  for done, mark in marks {
+    invariant every i, smudge in strip.smudge {
+      is_ghost_of(smudge, marks[..done], run.left + i, run.top)
+    }
+
     if not mark.patch.overlaps(run) { continue }
     strip.air_until(mark.tick)
     strip.apply(mark, max(mark.patch.left, run.left), min(mark.patch.right, run.right))
