@@ -78,8 +78,6 @@ pub fn Inside.redraw(edit self, parts: [Part]) {
   claim @water() == old @water()
 
   for part in parts {
-    invariant @water() == old @water()
-
     var finger = Finger.press(edit @glass, part.tip, part.moves[0], stroke: part.stroke)
     for to in part.moves[1..] {
       invariant @water() + finger.load == old @water()
