@@ -14,13 +14,13 @@ pub view Help() {
     </p>
     <p>
       <strong>"Take back a slip. "</strong>
-      "Take back removes your latest stroke, with its beads and its ghost, and then the one before. "
-      "Put back draws them again, until you draw something new."
+      "Take back removes your latest stroke, with its beads and its ghost, and then the one "
+      "before. Put back draws them again, until you draw something new."
     </p>
     <p>
       <strong>"Breathe. "</strong>
-      "The fog comes back, and with it the ghost of all that was drawn there. With a mouse, a right "
-      "click breathes on one spot."
+      "The fog comes back, and with it the ghost of all that was drawn there. With a mouse, a "
+      "right click breathes on one spot."
     </p>
     <p>
       <strong>"Try the wipers. "</strong>

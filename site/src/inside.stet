@@ -71,7 +71,12 @@ pub fn Inside.slip_off(edit self, id: Int) {
 }
 
 // The stroke's finger has to have been lifted.
-pub fn Inside.take_back(edit self, stroke: Int) { erasing.erase(edit @glass, stroke) }
+pub fn Inside.take_back(edit self, stroke: Int) {
+  claim erasing.erase.calls.size == 1
+  claim before erasing.erase(_, erased) { erased == stroke }
+
+  erasing.erase(edit @glass, stroke)
+}
 
 // Draws the parts of a stroke again, with a finger that goes just as the first one did.
 pub fn Inside.redraw(edit self, parts: [Part]) {
