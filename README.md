@@ -30,8 +30,9 @@ It's written in Stet, whose pages are experimental. It has been tried only in Ch
     crossed stays whole.
   - A bead goes with it, whole, if any part of the bead is on the stroke or within one cell of its
     edge. A cell is 1/640 of the picture's longer side. Every other bead keeps its place and water.
-  - A drip that has run clear stays, with its track from where it left the stroke. One that ran
-    right across the stroke keeps its track there too.
+  - A drip that has run clear stays, with its track from where it left the stroke. A track that the
+    stroke crossed stays whole, and so does one that later ran straight across it. Where a drip ran
+    along the stroke, that part of its track fogs over too, or it would show where the stroke was.
 - **Put back** (Y or Ctrl+Shift+Z) draws the last stroke that you took back afresh, in its own place
   and width, even where resizing has hidden it. Drawing a new stroke forgets all that could be put
   back. Breathing, the wipers, resizing and Send forget nothing.
@@ -60,7 +61,8 @@ to a check at run time, except the one that says so.
 - Proved: however long a chain of merges is, the new bead holds the sum of just the beads that it
   touched and swallowed, and every other bead is left as it was.
 - Proved: drawing and dripping neither make nor lose water. Every unit is in the mist, in a bead, on
-  a finger, or has run off the bottom.
+  a finger, or has run off the bottom. Take back is outside this sum, since it brings back mist and
+  removes beads.
 - Proved: a breath adds a quarter to the water of the still beads that it feeds, and feeds no
   running one. So a drip can't swell without limit by keeping pace with it.
 - Proved: when beads dry, each loses the same set amount, and only those that it empties disappear.
@@ -91,17 +93,19 @@ glass is 640 cells across, and there are 60 ticks a second.
   page's ticks leaves the inside just as one tick would in a car with no wipers, and the number of
   ticks between two times depends only on those times.
 - Checked by the compiler, for every handler and task: there's no other way to tick the inside, only
-  the commands and opening a link can clean it, and the wipers' buttons can't clean, rub or breathe.
+  the commands and opening a link can clean it, only the commands can take back a stroke, and the
+  wipers' buttons can't clean, take back, rub or breathe.
 - Only tested: which key runs which command, the times that each frame passes on, and the painting.
   One test draws the same picture with and without the wipers, and compares its pixels.
 
 **Ghosts last,** until their stroke is taken back, or Clean, Undo or a link replaces the glass.
 
 - Proved: no finger, drip, breath or passing of time erases a fingerprint, though time fades a fresh
-  one to a set level. Nor does resizing the window or choosing a fingertip. Breath never thickens
-  the mist on such a print past 190, out of 255.
-- Proved: replacing the glass hands back every stroke and ghost that was on it. The compiler checks
-  that they're passed on to Undo. That the button then appears and works is only tested.
+  one to a set level. Nor does resizing the window, choosing a fingertip or Put back. Breath never
+  thickens the mist on such a print past 190, out of 255.
+- Proved: replacing the glass hands back every stroke and ghost that was on it, and every stroke
+  that could be put back. The compiler checks that they're passed on to Undo. That the button then
+  appears and works is only tested.
 - Proved: a breath always starts, unless one of the same size is already spreading from that spot.
 - Only tested: that a finger leaves a print wherever it clears the mist, and that breath whitens the
   glass around it enough for it to show.
@@ -110,11 +114,37 @@ A new method of `Inside` or `Pane` has to prove that it keeps the ghosts. A new 
 could still get round the rules on wipers and ghosts, by putting back a copy of an earlier inside or
 calling `first_windshield`. So give it a claim like those on its neighbors.
 
-**A stroke that you've taken back is in no new link and no ghost, until you put it back.**
+**A stroke that you've taken back is in no new link and no ghost, until you put it back.** The glass
+keeps a history of what has touched it. Take back drops the stroke from that, and works out the
+cells under it again from what's left.
+
+- Proved: Take back removes every part of the highest-numbered stroke from the drawing that Send
+  reads, erases that same number from the glass, and ends every held pointer's stroke. Drawing
+  again doesn't bring it back into the link.
+- Proved: wherever the history says that the stroke left oil, there's then no more oil than some
+  other mark in the history left there. So where nothing else was drawn, there's none.
+- Proved: each touch of a finger, and each hidden ghost, is noted in the history. The compiler
+  checks that nothing else leaves oil.
+- Only tested: that strokes are numbered in the order that they began, that a finger's marks carry
+  its stroke's number, and that they're noted just where the oil went.
 
 **Taking back a stroke never harms any other stroke or ghost.**
 
+- Proved: the link keeps every other stroke, and the history keeps the marks of every other stroke
+  and ghost. Each cell keeps the oil that it had, or has that of all those marks, which may have
+  faded to the set level.
+- Proved: just the beads on the stroke or within a cell of it go. The others keep place and water.
+- Only tested: the mist, and what happens to tracks. Apart from drips, tests find every cell to be
+  exactly as it is on glass where the stroke was never drawn, whatever breaths and waits came since.
+
 **Taking back any number of strokes, and then putting them all back, gives the very same link.**
+
+- Proved: the drawing that Send reads then has the same lines in the same order.
+- Only tested: that a stroke is drawn on the glass again in its own place and width.
+
+With 200 handwritten strokes, eight breaths and all their drips, Take back took about 50 ms on a
+machine where a frame takes 30, and Put back took 5. The time grows with the stroke's area and with
+what has touched it, so a scribble over that whole picture took about a second, or four by palm.
 
 **A link holds all that you drew in the picture and kept, and nothing that you drew outside it.**
 
@@ -123,7 +153,8 @@ calling `first_windshield`. So give it a claim like those on its neighbors.
   away. After each move, a held pointer has its finger on the glass just if it's in the picture.
   That a line's crossing with an edge is in the picture is checked on every call that finds one.
 - Proved: a finger that leaves the picture and comes back neither makes nor loses any water.
-- Checked by the compiler: nothing else draws with a finger, or adds to that drawing.
+- Checked by the compiler: nothing else draws with a finger, or adds to that drawing, but Put back.
+  It repeats a stroke that was in the picture when you drew it.
 - Only tested: where the picture's edges are, where a line crosses them, where the water is left,
   and that every part in the picture gets into the link. A link follows a stroke to within 4
   cells, out of the glass's 640, and keeps the very point where it leaves or comes in.
@@ -150,9 +181,10 @@ It's all in site/src.
 | Files | What they hold |
 |-|-|
 | bead, beads, pane, running, glass, finger, breath, inside | The rules for the inside of the glass |
+| history, erasing, stencil, strip | What has touched the glass, and taking a stroke off it |
 | wipers, outside, windshield | The outside, and the claims that keep the two apart |
 | street, traffic, doodles, voices | What there is to see and hear |
-| stroke, sketch, message, drawing | Drawings as lines, as links, and kept for Undo |
+| stroke, sketch, message, drawing | Drawings as lines, as links, and kept for Put back and Undo |
 | point, frame, noise | Geometry, and numbers that look random |
 | car, commands, undo, keyboard, opening, audio | The page's state, and what changes it |
 | app, picture, dashboard, help | The views, and in app the claims about every handler |
@@ -160,5 +192,5 @@ It's all in site/src.
 
 The page uses Stet's look, icons, dialog, toasts, tooltips and shortcuts. It leaves out
 extra/gestures, which joins fingers into one pan or pinch, since here each draws its own line. It
-also leaves out extra/undo, since the glass changes at every tick and only replacing all of it can
-be undone.
+also leaves out extra/undo, which returns to an earlier copy of a value. The glass changes at every
+tick, and Take back has to keep all that has happened since the stroke.
