@@ -21,7 +21,24 @@ It's written in Stet, whose pages are experimental. It has been tried only in Ch
   counts, and a friend may see it. What resizing hides later stays on the glass and in the link.
 - **Breathe** (B) fogs the glass, and shows the ghost of all that was drawn there. Only a finger
   leaves a ghost, so a drawing comes back without its drips. A right click, or Enter on the glass,
-  breathes on one spot, but a long press just draws a dot. Someone has been in this car before you.
+  breathes on one spot, but a long press just draws a dot.
+- **Someone has been in this car before you,** and a breath brings out their two doodles, HELLO and
+  a cat. Cleaned glass and a friend's message have none, and Undo returns them with their glass.
+  - You're in a doodle's way if the edge of a stroke of yours is within 10 cells of its rectangle as
+    the breath begins. One that has misted over counts, but not one taken back, or any bead or drip.
+  - Then it comes out somewhere else, or is left out whole if there's no room. Each breath decides
+    afresh, until one reaches some of the doodle in the picture.
+  - **The new place is the first that fits,** reading the picture like a page, in rows 4 cells
+    apart. HELLO chooses first. A place fits if it's more than 10 cells from your strokes, from the
+    other doodle, and from rectangles around the heart, the mirror and both usual places. It also
+    keeps 18 cells from the picture's top and bottom, and a twentieth of the width plus 6 cells from
+    its sides, where the car's frame is.
+  - **So it can miss a tight fit:** a gap with under 4 cells to spare, one by the heart's point, a
+    stroke's round end or the car's frame, or one that overlaps a usual place. HELLO may also take
+    the only room that the cat had.
+  - **What has come out stays,** like any ghost, even if you then draw over it, or take back the
+    stroke that moved it. If a breath on one spot has shown only part of a doodle, the rest comes
+    out in that same place, but stays hidden for as long as you're in its way.
 - **Take back** (Z or Ctrl+Z, with Command for Ctrl on a Mac) removes your latest stroke, and can be
   repeated until none of yours is left. The heart, the doodles and a friend's message aren't yours.
   - A stroke is all that one finger drew between pressing and letting go, and the latest is the one
