@@ -1,0 +1,41 @@
+// An upright rectangle on the glass, measured in cells.
+import ./point { Point }
+
+pub data Rect { left: F64, top: F64, right: F64, bottom: F64 }
+
+pub fn Rect.new(top_left: Point, bottom_right: Point) -> Rect {
+  Rect { left: top_left.x, top: top_left.y, right: bottom_right.x, bottom: bottom_right.y }
+}
+
+// Returns the smallest one that holds a disc of this radius at each of the points.
+pub fn Rect.around(points: [Point], radius: F64) -> Rect {
+  require not points.is_empty()
+
+  var low = points[0], high = points[0]
+  for point in points {
+    low = Point(min(low.x, point.x), min(low.y, point.y))
+    high = Point(max(high.x, point.x), max(high.y, point.y))
+  }
+
+  Rect(low - Point(radius, radius), high + Point(radius, radius))
+}
+
+pub fn Rect.shifted(self, step: Point) -> Rect {
+  Rect(Point(@left, @top) + step, Point(@right, @bottom) + step)
+}
+
+pub fn Rect.holds(self, other: Rect) -> Bool {
+  @left <= other.left and other.right <= @right and @top <= other.top and other.bottom <= @bottom
+}
+
+// It's 0 if they touch or overlap.
+pub fn Rect.distance_to(self, other: Rect) -> F64 {
+  across = max(max(other.left - @right, @left - other.right), 0.0)
+  down = max(max(other.top - @bottom, @top - other.bottom), 0.0)
+  (across * across + down * down).sqrt()
+}
+
+expect Rect.around([Point(5.0, 1.0), Point(2.0, 9.0)], 1.0)
+  == Rect(Point(1.0, 0.0), Point(6.0, 10.0))
+
+expect Rect.around([Point(0.0, 0.0)], 1.0).distance_to(Rect.around([Point(-6.0, 7.0)], 2.0)) == 5.0
