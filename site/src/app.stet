@@ -38,8 +38,8 @@ claim never uses erasing.erase except [car.take_back]
 claim never uses Sketch.take_back except [car.take_back]
 claim never uses car.take_back except [commands.run]
 
-// It works from the glass's history. Only these two leave oil, and they claim to note it there.
-claim never uses Pane.smear except [Glass.rub, Glass.leave_ghost]
+// It works from the glass's history. Only these leave oil, and they claim to note it there.
+claim never uses Pane.smear except [Glass.rub, Glass.leave_ghost, Glass.leave_doodle]
 claim never uses History.rewrite except [erasing.erase]
 
 // Only these draw or add to a link. The first two claim that it's all in the picture, and Put back

@@ -45,6 +45,14 @@ pub fn Glass.leave_ghost(edit self, center: Point, radius: F64) {
   @pane.smear(center, radius)
 }
 
+pub fn Glass.leave_doodle(edit self, center: Point, radius: F64) {
+  claim @has_noted(:doodle, center, radius)
+
+  @note(:doodle, center, radius)
+  @pane.smear(center, radius, age: @history.now)
+  @pane.shed_breath(center, radius)
+}
+
 pub fn Glass.fog(edit self, center: Point, radius: F64) {
   @note(:breath, center, radius)
   @pane.fog(center, radius)

@@ -13,6 +13,8 @@ pub type Cause =
   | finger(stroke: Int?)
   // A ghost that nobody was seen to draw is only oil.
   | ghost
+  // A doodle's oil is left only when a breath brings it out, but looks as old as the glass.
+  | doodle
   | breath
   // A drip only clears the mist. It's marked each time that it goes from one cell to another.
   | drip(from: Int, to: Int)
@@ -20,7 +22,7 @@ pub type Cause =
 // One touch of a disc, whose cells are all in `patch`.
 pub data Mark { cause: Cause, center: Point, radius: F64, patch: Patch, tick: Int }
 
-pub fn Mark.is_oily(self) -> Bool { @cause is :finger(_) | :ghost }
+pub fn Mark.is_oily(self) -> Bool { @cause is :finger(_) | :ghost | :doodle }
 
 pub fn Mark.is_of(self, stroke: Int) -> Bool {
   @cause is :finger(some(number)) and number == stroke

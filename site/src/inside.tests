@@ -171,6 +171,7 @@ type Hand = first | second | third | page
 type Deed =
   | draw(Hand, Tip, Place, Place, Place, Place)
   | leave_ghost(Place, Place, Place, Place)
+  | leave_doodle(Place, Place)
   | breathe(Place, Place)
   | wait(u8)
 
@@ -191,6 +192,7 @@ fn after(deeds: [Deed], missing: [Hand]) -> Inside {
       }
       :leave_ghost(x, y, to_x, to_y) =>
         inside.leave_ghosts([Stroke { radius: 4.0, points: [spot(x, y), spot(to_x, to_y)] }])
+      :leave_doodle(x, y) => inside.glass.leave_doodle(spot(x, y), 4.0)
       :breathe(x, y) => inside.breathe(spot(x, y), 40.0)
       :wait(ticks) => for _ in 0..ticks { inside.tick() }
     }
@@ -224,6 +226,16 @@ test "a stroke leaves no trace among old lines, ghosts and breaths, however long
   ]
   slip: List<Deed> = [:draw(:third, :finger, 0, 20, 40, 22), :wait(30), :breathe(30, 30)]
   expect_no_trace(older + pause + slip + pause + [:breathe(0, 10), :wait(50)])
+}
+
+test "a doodle that's left late, even under a breath, looks like a ghost that was always there" {
+  pause = List.filled(each(0, 1, 10, 70, 130), Deed.wait(203))
+  breath: List<Deed> = [:breathe(20, 20), :wait(100)]
+  earlier = pause + each(List<Deed>(), breath)
+  late = earlier + [:leave_doodle(20, 20)]
+  always_there = [Deed.leave_ghost(20, 20, 20, 20)] + earlier
+  expect after(late + breath, []).glass.pane == after(always_there + breath, []).glass.pane
+  expect_no_trace(late + [:wait(40), :draw(:first, :finger, 0, 20, 40, 22), :wait(30)])
 }
 
 fn draw(edit inside: Inside, stroke: Int, from: Point, to: Point, tip: Tip = :finger) {

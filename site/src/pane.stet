@@ -123,17 +123,51 @@ pub fn Pane.wipe(edit self, center: Point, radius: F64) -> Water {
   water
 }
 
-// Leaves a finger's oil on a disc.
-pub fn Pane.smear(edit self, center: Point, radius: F64) {
+// Leaves a finger's oil on a disc, as faded as the glass's first `age` ticks would have made it.
+pub fn Pane.smear(edit self, center: Point, radius: F64, age: Int = 0) {
   claim @mist == old @mist and @wetness == old @wetness
 
   patch = patch_around(center, radius, @side)
   for row in patch.top..patch.bottom {
+    fading = fading_before(age, row)
     for column in patch.left..patch.right {
       cell = row * @side + column
-      @smudge[cell] = max(@smudge[cell], coverage(center, radius, column, row))
+      @smudge[cell] = max(@smudge[cell], faded(coverage(center, radius, column, row), fading))
     }
   }
+}
+
+// Returns how many turns a row has had before a tick.
+pub fn turns_before(tick: Int, row: u16) -> Int {
+  (tick - row % ticks_per_turn).ceil_div(ticks_per_turn)
+}
+
+// Returns how many of those have faded its smudges.
+pub fn fading_before(tick: Int, row: u16) -> Size {
+  turns_before(tick, row).ceil_div(turns_to_fade)
+}
+
+pub fn faded(smudge: u8, fading: Size) -> u8 {
+  u8(max(smudge - fading, min(smudge, faintest_smudge)))
+}
+
+// Breath never thins the mist, so oil that's left under an earlier one needs this to show at all.
+pub fn Pane.shed_breath(edit self, center: Point, radius: F64) {
+  claim @is_as_clear_as(old self)
+
+  patch = patch_around(center, radius, @side)
+  for row in patch.top..patch.bottom {
+    (start, end) = (row * @side + patch.left, row * @side + patch.right)
+    shed_row(edit @mist[start..end], @smudge[start..end])
+  }
+}
+
+// Takes off the breath that the glass wouldn't have held, if it had been as oily as it is now.
+pub fn shed_row(edit mist: [u8], smudge: [u8]) {
+  require mist.size == smudge.size
+  claim every i, before in old mist { min(before, resting_mist) <= mist[i] <= before }
+
+  for i in 0..mist.size { mist[i] = min(mist[i], max(breath_held(smudge[i]), resting_mist)) }
 }
 
 // Thickens the mist on a disc by a moment's worth of breath, which is weaker toward its edge.

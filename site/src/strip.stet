@@ -1,8 +1,8 @@
 // Part of one row of the pane, worked out afresh from the marks that have been made on it.
 import ./history { Mark, is_ghost_of }
 import ./pane {
-  Patch, coverage, faintest_smudge, fog_row, resting_mist, ticks_per_turn, turns_to_fade,
-  turns_to_mist,
+  Patch, coverage, faded, fading_before, fog_row, resting_mist, shed_row, turns_before,
+  turns_to_fade, turns_to_mist,
 }
 import ./point { Point }
 
@@ -56,16 +56,20 @@ fn Strip.apply(edit self, mark: Mark, left: u16, right: u16) {
   }
 
   if mark.is_oily() { smear(edit @smudge[start..end], mark, left, @row) }
-  if mark.cause is not :ghost {
+  if mark.cause is :doodle {
+    shed_row(edit @mist[start..end], @smudge[start..end])
+  } else if mark.cause is not :ghost {
     wipe(edit @mist[start..end], edit @wetness[start..end], mark, left, @row)
   }
 }
 
 // A finger's marks overlap, so these two save most of their time by skipping what can't change.
 fn smear(edit smudge: [u8], mark: Mark, left: u16, row: u16) {
+  fading = if mark.cause is :doodle { fading_before(mark.tick, row) } else { 0 }
   for i in 0..smudge.size {
     if smudge[i] == 255 { continue }
-    smudge[i] = max(smudge[i], coverage(mark.center, mark.radius, u16(left + i), row))
+    cover = coverage(mark.center, mark.radius, u16(left + i), row)
+    smudge[i] = max(smudge[i], faded(cover, fading))
   }
 }
 
@@ -82,19 +86,16 @@ fn wipe(edit mist: [u8], edit wetness: [u8], mark: Mark, left: u16, row: u16) {
 
 // Does all at once what `Pane.air_row` did in each of this row's turns before `tick`.
 fn Strip.air_until(edit self, tick: Int) {
-  turns = (tick - @row % ticks_per_turn).ceil_div(ticks_per_turn)
+  turns = turns_before(tick, @row)
   if turns <= @turns { return }
   dried = turns - @turns
   misted = turns.ceil_div(turns_to_mist) - @turns.ceil_div(turns_to_mist)
-  faded = turns.ceil_div(turns_to_fade) - @turns.ceil_div(turns_to_fade)
+  fading = turns.ceil_div(turns_to_fade) - @turns.ceil_div(turns_to_fade)
   for edit wetness in @wetness { wetness = u8(max(wetness - dried, 0)) }
   for edit mist in @mist {
     mist = u8(Int(resting_mist).clamp(mist - dried, mist + misted))
   }
 
-  for edit smudge in @smudge {
-    smudge = u8(max(smudge - faded, min(smudge, faintest_smudge)))
-  }
-
+  for edit smudge in @smudge { smudge = faded(smudge, fading) }
   @turns = turns
 }
