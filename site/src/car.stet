@@ -1,13 +1,13 @@
 // The page's state, and all the ways to change it. Only `swap` replaces the drawing, and only
 // `take_back` removes part of it. Each other public function claims that it does neither, and a new
 // one should too.
+import ./breath { Breath }
 import ./drawing { Drawing }
 import ./finger { Tip }
 import ./frame { Frame }
 import ./inside { Inside }
 import ./point { Point }
 import ./sketch { Sketch, growth_adds_up }
-import ./stroke { Stroke }
 import ./undo { Displaced }
 import ./windshield { Windshield, ticked_alone }
 import ./wipers { Speed }
@@ -57,10 +57,10 @@ pub fn choose_tip(chosen: Tip) {
   @tip = chosen
 }
 
-pub fn leave_ghosts(strokes: [Stroke]) {
+pub fn hide_doodles() {
   claim @windshield.inside.still_shows(old @windshield.inside)
 
-  @windshield.inside.leave_ghosts(strokes)
+  @windshield.inside.hide_doodles(@frame)
 }
 
 pub fn press(id: Int, at: Point) {
@@ -166,6 +166,7 @@ pub fn puff(at: Point) {
 }
 
 fn exhale(center: Point, reach: F64) {
+  @windshield.inside.bring_out_doodles(Breath(center, reach), @frame)
   @windshield.inside.breathe(center, reach)
   if @hint != Hint.draw { @hint = none }
 }

@@ -1,9 +1,11 @@
 // The drawings that the page starts with.
 import math { tau }
 
+import ./doodle { Doodle }
 import ./finger { Tip }
 import ./frame { Frame }
 import ./point { Point }
+import ./rect { Rect }
 import ./stroke { Stroke }
 
 // It's drawn in two halves that meet at the point. Its right side uncovers the traffic light.
@@ -12,6 +14,10 @@ pub fn heart() -> List<Stroke> {
     radius: Tip.finger.radius,
     points: List.filled_by(41, i => on_heart(side * tau * F64(i) / 80.0)),
   })
+}
+
+pub fn around_heart() -> Rect {
+  Rect.around(heart().flat_map(stroke => stroke.points), Tip.finger.radius)
 }
 
 fn on_heart(angle: F64) -> Point {
@@ -25,18 +31,18 @@ fn on_heart(angle: F64) -> Point {
   Point(338.0 + 5.4 * x - 0.4 * y, 288.0 + 5.4 * y + 0.3 * x)
 }
 
-// What an earlier passenger drew, which only a breath will show. It goes on either side of the
-// heart, or above and below it in a tall window.
-pub fn left_behind(frame: Frame) -> List<Stroke> {
+// What an earlier passenger drew, which only a breath will show. Their usual places are on either
+// side of the heart, or above and below it in a tall window.
+pub fn left_behind(frame: Frame) -> List<Doodle> {
   if frame.width >= frame.height {
-    hello(frame.at(0.08, 0.5)) + cat(frame.at(0.83, 0.6))
+    [hello(frame.at(0.08, 0.5)), cat(frame.at(0.83, 0.6))]
   } else {
-    hello(frame.at(0.5, 0.26) - Point(85.0, 0.0)) + cat(frame.at(0.3, 0.8))
+    [hello(frame.at(0.5, 0.26) - Point(85.0, 0.0)), cat(frame.at(0.3, 0.8))]
   }
 }
 
-fn hello(start: Point) -> List<Stroke> {
-  [
+fn hello(start: Point) -> Doodle {
+  Doodle([
     line(start, [(2, -52), (4, 6)]),
     line(start, [(30, -55), (32, 3)]),
     line(start, [(3, -22), (31, -25)]),
@@ -45,10 +51,10 @@ fn hello(start: Point) -> List<Stroke> {
     line(start, [(90, -47), (92, -3), (110, -5)]),
     line(start, [(122, -50), (124, -6), (142, -9)]),
     oval(start + Point(166.0, -33.0), 16.0, 22.0),
-  ]
+  ])
 }
 
-fn cat(nose: Point) -> List<Stroke> {
+fn cat(nose: Point) -> Doodle {
   halves = [-1, 1].flat_map(side => [
     line(nose, [(36 * side, -24), (38 * side, -58), (12 * side, -38)]),
     line(nose, [(15 * side, -16), (15 * side, -11)]),
@@ -57,20 +63,14 @@ fn cat(nose: Point) -> List<Stroke> {
     line(nose, [(28 * side, 10), (60 * side, 18)]),
   ])
 
-  halves + [oval(nose.below(-6.0), 43.0, 34.0)]
+  Doodle(halves + [oval(nose.below(-6.0), 43.0, 34.0)])
 }
 
-fn line(origin: Point, corners: [(Int, Int)]) -> Stroke {
-  Stroke {
-    radius: Tip.little_finger.radius,
-    points: corners.map(((x, y)) => origin + Point(F64(x), F64(y))),
-  }
+fn line(origin: Point, corners: [(Int, Int)]) -> List<Point> {
+  corners.map(((x, y)) => origin + Point(F64(x), F64(y)))
 }
 
-fn oval(center: Point, across: F64, down: F64) -> Stroke {
+fn oval(center: Point, across: F64, down: F64) -> List<Point> {
   angles = List.filled_by(25, i => tau * F64(i) / 24.0)
-  Stroke {
-    radius: Tip.little_finger.radius,
-    points: angles.map(angle => center + Point(across * angle.cos(), down * angle.sin())),
-  }
+  angles.map(angle => center + Point(across * angle.cos(), down * angle.sin()))
 }

@@ -24,6 +24,8 @@ pub data Mark { cause: Cause, center: Point, radius: F64, patch: Patch, tick: In
 
 pub fn Mark.is_oily(self) -> Bool { @cause is :finger(_) | :ghost | :doodle }
 
+pub fn Mark.is_by_visitor(self) -> Bool { @cause is :finger(some(_)) }
+
 pub fn Mark.is_of(self, stroke: Int) -> Bool {
   @cause is :finger(some(number)) and number == stroke
 }

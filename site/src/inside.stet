@@ -2,11 +2,15 @@
 import ./bead { Bead }
 import ./beads { Beads, has_bead_at, has_dried_up, has_merged_at }
 import ./breath { Breath }
+import ./doodle { Doodle, dab_radius }
+import ./doodles
 import ./erasing
 import ./finger { Finger, Tip }
+import ./frame { Frame }
 import ./glass { Glass }
 import ./pane { Side, ticks_per_turn }
 import ./point { Point }
+import ./room { Obstacle }
 import ./running { outweighs_grip }
 import ./sketch { Part }
 import ./stroke { Stroke }
@@ -21,6 +25,7 @@ pub type Inside {
   // The fingers that are on the glass, by the ids of their pointers.
   pub readonly fingers: Map<Int, Finger> = Map(),
   pub readonly breaths: List<Breath> = [],
+  pub readonly doodles: List<Doodle> = [],
 }
   // Nothing that happens in the car erases a ghost, but for taking back its stroke.
   claim every method except [take_back] { @glass.pane.has_the_ghosts_of(old @glass.pane) }
@@ -100,6 +105,24 @@ pub fn Inside.leave_ghosts(edit self, strokes: [Stroke]) {
 
   for stroke in strokes {
     for point in stroke.path(1.5) { @glass.leave_ghost(point, stroke.radius) }
+  }
+}
+
+pub fn Inside.hide_doodles(edit self, frame: Frame) { @doodles = doodles.left_behind(frame) }
+
+// Leaves the oil of as much of the doodles as a breath is going to reach.
+pub fn Inside.bring_out_doodles(edit self, breath: Breath, frame: Frame) {
+  if @doodles.all(doodle => doodle.hidden.is_empty()) { return }
+  drawing = @glass.history.marks()
+    .filter(mark => mark.is_by_visitor())
+    .map(mark => Obstacle.disc(mark.center, mark.radius))
+  for i in 0..@doodles.size {
+    // A usual place stays empty, since its doodle may yet come out there after a Take back.
+    taken = @doodles.flat_map(doodle => [doodle.usual, doodle.area]) + [doodles.around_heart()]
+    reserved = taken.map(core => Obstacle { core })
+    for dab in @doodles[i].come_out(breath, frame, drawing, reserved) {
+      @glass.leave_doodle(dab, dab_radius)
+    }
   }
 }
 

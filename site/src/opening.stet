@@ -36,7 +36,7 @@ fn open_message(fragment: Str) -> Displaced? {
 
 pub fn doodle() {
   await until car.is_framed
-  car.leave_ghosts(doodles.left_behind(car.frame))
+  car.hide_doodles()
   for stroke in doodles.heart() {
     await sleep(300ms)
     car.press(unseen_finger, stroke.points[0])
