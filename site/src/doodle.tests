@@ -52,6 +52,18 @@ test "the page's own finger, its beads and their tracks are in no doodle's way" 
   expect dabs(inside) == usual_dabs(wide)
 }
 
+test "nine lines leave no room, and then a breath changes no cell for the doodles" {
+  var inside = opened(wide)
+  for i in 0..9 {
+    y = 120.0 + 50.0 * F64(i)
+    draw(edit inside, i, Point(10.0, y), Point(630.0, y))
+  }
+
+  before = copy inside
+  inside.bring_out_doodles(whole_breath, wide)
+  expect inside == before
+}
+
 test "a breath on the usual place shows nothing if I'm in the way, and settles nothing" {
   var inside = opened(wide)
   cross_hello(edit inside)

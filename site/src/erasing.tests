@@ -1,6 +1,8 @@
 import test_tabs { BrowserTab, wait }
 
-import ./helpers { brightness, canvas, draw, fit_window, is_clear, open_car, resize_picture, send }
+import ./helpers {
+  brightness, canvas, draw, fit_window, is_clear, link, open_car, resize_picture, send,
+}
 
 with test_tabs
 
@@ -16,12 +18,6 @@ fn open_clean() -> BrowserTab {
 fn draw_cross(tab: BrowserTab) {
   draw(tab, [(100.0, 50.0), (180.0, 50.0)])
   draw(tab, [(140.0, 20.0), (140.0, 90.0)])
-}
-
-fn link(tab: BrowserTab) -> Text {
-  tab.click("Send as a secret")
-  copied = tab.copied() else panic("nothing was copied")
-  copied.cut('#').1 else panic("it isn't a link")
 }
 
 // How much darker a point is than the glass 20 pixels to either side of it.

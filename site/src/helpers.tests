@@ -41,10 +41,15 @@ pub fn draw(tab: BrowserTab, points: [(F64, F64)]) {
 // Presses Send, and returns the points of each stroke in the link. They're in cells of the glass,
 // so in a picture of 640 by 440, each y is 100 more than its pixel's.
 pub fn send(tab: BrowserTab) -> List<List<(F64, F64)>> {
-  tab.click("Send as a secret")
-  link = tab.copied() else panic("nothing was copied")
-  strokes = message.decode(link.cut('#').1 else "") else panic("the link can't be read")
+  strokes = message.decode(link(tab)) else panic("the link can't be read")
   strokes.map(stroke => stroke.points.map(point => (point.x, point.y)))
+}
+
+// Presses Send, and returns what follows the link's `#`.
+pub fn link(tab: BrowserTab) -> Text {
+  tab.click("Send as a secret")
+  copied = tab.copied() else panic("nothing was copied")
+  copied.cut('#').1 else panic("it isn't a link")
 }
 
 // From 0 for black to 255 for white.

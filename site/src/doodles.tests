@@ -1,0 +1,198 @@
+import test_tabs { BrowserTab, open_blank_tab, wait }
+
+import ./helpers { brightness, canvas, draw, link, open_car, resize_picture }
+
+with test_tabs
+
+// A pixel on a doodle's line, measured from the corner of its rectangle.
+data Probe { x: F64, y: F64, is_level: Bool = false }
+
+// There's one on each upright of HELLO, and on the cat's ears, crown, chin and whiskers.
+const on_hello: List<Probe> = [
+  (4.0, 14.0), (33.0, 14.0), (54.0, 27.0), (94.0, 34.0), (125.0, 31.0), (152.0, 26.0),
+  (184.0, 26.0),
+].map(((x, y)) => Probe { x, y })
+
+const on_cat: List<Probe> = [
+  Probe { x: 29.0, y: 24.0 },
+  Probe { x: 103.0, y: 24.0 },
+  Probe { x: 66.0, y: 22.0, is_level: true },
+  Probe { x: 80.0, y: 88.0, is_level: true },
+  Probe { x: 8.0, y: 56.0, is_level: true },
+  Probe { x: 124.0, y: 56.0, is_level: true },
+]
+
+const usual_hello = Point(49.0, 161.0)
+const usual_cat = Point(465.0, 202.0)
+const top_left = Point(38.0, 18.0)
+
+// The usual places depend on the picture's size as the page opens.
+fn open_with_heart(width: Int = 640, height: Int = 440) -> BrowserTab {
+  tab = open_car()
+  resize_picture(tab, width, height)
+  tab.reload()
+  wait(3s)
+  tab
+}
+
+fn cross_hello(tab: BrowserTab) { draw(tab, [(40.0, 200.0), (220.0, 200.0)]) }
+
+fn breathe(tab: BrowserTab) {
+  tab.click("Breathe")
+  wait(2s)
+}
+
+fn right_click(tab: BrowserTab, x: F64, y: F64) {
+  tab.point_at(canvas(), x, y)
+  tab.right_click(canvas())
+  wait(2s)
+}
+
+// How much darker each probe is than the glass on both sides of its line.
+fn shades(tab: BrowserTab, probes: [Probe], corner: Point) -> List<Int> {
+  probes.map(probe => {
+    (x, y) = (corner.x + probe.x, corner.y + probe.y)
+    (across, down) = if probe.is_level { (0.0, 7.0) } else { (7.0, 0.0) }
+    beside = brightness(tab, x - across, y - down) + brightness(tab, x + across, y + down)
+    beside / 2 - brightness(tab, x, y)
+  })
+}
+
+fn expect_whole(tab: BrowserTab, probes: [Probe], corner: Point) {
+  expect shades(tab, probes, corner).filter(shade => shade <= 18) == []
+}
+
+fn expect_only_fog(tab: BrowserTab, probes: [Probe], corner: Point) {
+  expect shades(tab, probes, corner).filter(shade => shade.abs() >= 10) == []
+}
+
+fn expect_hello_has_moved(tab: BrowserTab) {
+  expect_whole(tab, on_hello, top_left)
+  expect_only_fog(tab, on_hello[..2], usual_hello)
+  expect_whole(tab, on_cat, usual_cat)
+}
+
+test "a line 22 cells below HELLO, or one that's taken back, moves neither doodle" {
+  set_time_limit(2m)
+  tab = open_with_heart()
+  if each(true, false) {
+    draw(tab, [(60.0, 260.0), (220.0, 260.0)])
+  } else {
+    cross_hello(tab)
+    tab.click("Take back")
+  }
+
+  breathe(tab)
+  expect_whole(tab, on_hello, usual_hello)
+  expect_whole(tab, on_cat, usual_cat)
+}
+
+test "a line through HELLO moves it, and neither the line nor its link changes" {
+  set_time_limit(2m)
+  tab = open_with_heart()
+  cross_hello(tab)
+  expect_only_fog(tab, on_hello[..2], usual_hello)
+  expect_only_fog(tab, on_hello, top_left)
+  expect_only_fog(tab, on_cat, usual_cat)
+  expect link(tab) == "AAACQ6HsBnHs"
+  tab.click("Dismiss")
+  breathe(tab)
+  expect_hello_has_moved(tab)
+
+  // A street light shines through the line's right end, so that's less dark.
+  for x in 40..=220 by 20 {
+    least_shade = if x == 220 { 15 } else { 25 }
+    expect brightness(tab, F64(x), 187.0) - brightness(tab, F64(x), 200.0) > least_shade
+  }
+
+  expect link(tab) == "AAACQ6HsBnHs"
+}
+
+test "a line 5 cells below HELLO moves it too" {
+  set_time_limit(2m)
+  tab = open_with_heart()
+  draw(tab, [(60.0, 243.0), (220.0, 243.0)])
+  breathe(tab)
+  expect_hello_has_moved(tab)
+}
+
+test "where there's no room, no part of either doodle shows" {
+  set_time_limit(3m)
+  tab = open_with_heart()
+  for y in 20..=420 by 50 { draw(tab, [(10.0, F64(y)), (630.0, F64(y))]) }
+  breathe(tab)
+
+  // These probes fall between the lines. Drips darken the glass beside some, so this looks only for
+  // a doodle's shade, and doodle.tests looks at every cell.
+  expect shades(tab, on_hello[2..], usual_hello).all(shade => shade < 10)
+  expect shades(tab, on_cat[3..4], usual_cat).all(shade => shade < 10)
+  expect shades(tab, on_hello, top_left).all(shade => shade < 10)
+}
+
+// The second of these spots is just where HELLO goes, and is still white when it gets there.
+test "an earlier breath on a spot that showed no doodle doesn't stop HELLO from moving whole" {
+  set_time_limit(2m)
+  tab = open_with_heart()
+  (x, y) = each((320.0, 390.0), (130.0, 50.0))
+  right_click(tab, x, y)
+  cross_hello(tab)
+  breathe(tab)
+  expect_hello_has_moved(tab)
+}
+
+test "a breath on one spot brings out a doodle only where it's clear of the line" {
+  set_time_limit(2m)
+  tab = open_with_heart()
+  cross_hello(tab)
+  right_click(tab, 70.0, 180.0)
+  expect_only_fog(tab, on_hello[..2], usual_hello)
+  right_click(tab, 70.0, 50.0)
+  expect_whole(tab, on_hello[..2], top_left)
+  expect_only_fog(tab, on_hello[5..], top_left)
+}
+
+test "a doodle that has come out stays, even if it's then drawn over" {
+  set_time_limit(2m)
+  tab = open_with_heart()
+  breathe(tab)
+  draw(tab, [(40.0, 222.0), (60.0, 222.0)])
+  breathe(tab)
+  expect_whole(tab, on_hello, usual_hello)
+  expect_only_fog(tab, on_hello, top_left)
+}
+
+test "Undo returns the doodles with their glass, and cleaned glass has none" {
+  set_time_limit(2m)
+  tab = open_with_heart()
+  cross_hello(tab)
+  tab.click("Clean the glass")
+  is_undone = each(true, false)
+  tab.click(if is_undone { "Undo" } else { "Dismiss" })
+  breathe(tab)
+  if is_undone { return expect_hello_has_moved(tab) }
+  for corner in [usual_hello, top_left] { expect_only_fog(tab, on_hello, corner) }
+  expect_only_fog(tab, on_cat, usual_cat)
+}
+
+test "Undo is offered for glass that has nothing on it yet but the hidden doodles" {
+  tab = open_blank_tab()
+  tab.visit("/")
+  wait(100ms)
+  tab.press("c")
+  expect tab.count("Undo") == 1
+}
+
+test "in a tall picture, a line that has misted over moves the cat" {
+  set_time_limit(4m)
+  tab = open_with_heart(width: 440, height: 640)
+  draw(tab, [(60.0, 500.0), (220.0, 500.0)])
+
+  // The wait is quicker in a small window.
+  tab.resize(240, 240)
+  wait(5m)
+  resize_picture(tab, 440, 640)
+  breathe(tab)
+  expect_whole(tab, on_hello, Point(133.0, 107.0))
+  expect_only_fog(tab, on_cat[..4], Point(66.0, 450.0))
+  expect_whole(tab, on_cat, Point(238.0, 394.0))
+}
