@@ -112,3 +112,92 @@ test "a doodle that resizing has hidden from a breath can still make way" {
   expect inside.doodles.map(doodle => doodle.area == doodle.usual) == [true, false]
   expect dabs(inside).size == usual_dabs(tall).size
 }
+
+type Share = Int where 0 <= it <= 100
+type Nudge = Int where -80 <= it <= 80
+type Deed = draw(Tip, Share, Share, Nudge, Nudge) | take_back | puff(Share, Share)
+
+fn spot(frame: Frame, x: Share, y: Share) -> Point { frame.at(F64(x) / 100.0, F64(y) / 100.0) }
+
+// Returns how far the nearest edge of these strokes is. It works from their lines, and not from the
+// glass's marks, which can stop up to 1.5 cells short.
+fn clearance(strokes: [Stroke], area: Rect) -> F64 {
+  var least = F64.infinity()
+  for stroke in strokes {
+    for at in stroke.path(0.5) {
+      nearest = Point(at.x.clamp(area.left, area.right), at.y.clamp(area.top, area.bottom))
+      least = min(least, at.distance_to(nearest) - stroke.radius)
+    }
+  }
+
+  least
+}
+
+// Also checks that no cell that these strokes touch is changed.
+fn breathe_beside(edit inside: Inside, breath: Breath, frame: Frame, strokes: [Stroke]) {
+  (earlier_dabs, earlier) = (dabs(inside).size, copy inside.glass.pane)
+  inside.bring_out_doodles(breath, frame)
+  pane = inside.glass.pane
+  for dab in dabs(inside)[earlier_dabs..] {
+    expect clearance(strokes, Rect(dab, dab)) - dab_radius > 8.4
+  }
+
+  for cell in strokes.flat_map(stroke => stroke.path(1.0)).map(at => pane.cell_at(at)) {
+    expect pane.smudge[cell] == earlier.smudge[cell] and pane.mist[cell] == earlier.mist[cell]
+  }
+}
+
+test "whatever I draw, no doodle comes out across it, and each is whole or left out" (
+  is_wide: Bool,
+  deeds: List<Deed>,
+) {
+  set_time_limit(2m)
+  frame = if is_wide { wide } else { tall }
+  var inside = opened(frame), strokes = List<Stroke>()
+  for deed in deeds {
+    match deed {
+      :draw(tip, x, y, across, down) => {
+        from = spot(frame, x, y)
+        to = frame.first_shown(from + Point(F64(across), F64(down)), from) else from
+        draw(edit inside, strokes.size, from, to, tip: tip)
+        strokes.push(Stroke { radius: tip.radius, points: [from, to] })
+      }
+      :take_back => if strokes.pop() is not none { inside.take_back(strokes.size) }
+      :puff(x, y) => breathe_beside(edit inside, Breath(spot(frame, x, y), 80.0), frame, strokes)
+    }
+  }
+
+  (before, earlier_dabs) = (copy inside.doodles, dabs(inside).size)
+  breathe_beside(edit inside, whole_breath, frame, strokes)
+  var left_to_check = dabs(inside)[earlier_dabs..].map(dab => dab)
+  for i, doodle in inside.doodles {
+    step = Point(doodle.area.left - before[i].area.left, doodle.area.top - before[i].area.top)
+    if clearance(strokes, before[i].area) > 10.1 {
+      expect doodle.hidden == [] and step.length() == 0.0
+    }
+
+    if not doodle.hidden.is_empty() {
+      expect doodle == before[i]
+      continue
+    }
+
+    for j, dab in before[i].hidden { expect left_to_check[j].distance_to(dab + step) < 1e-9 }
+    left_to_check.remove_range(0, before[i].hidden.size)
+    if step.length() == 0.0 { continue }
+    expect not before[i].has_shown and room.within_car_frame(frame).holds(doodle.area)
+    expect clearance(strokes, doodle.area) > 8.4 and clearance(doodles.heart(), doodle.area) >= 10.0
+    for other in [doodle.usual, inside.doodles[1 - i].area, room.around_mirror(frame)] {
+      expect other.distance_to(doodle.area) >= 10.0
+    }
+  }
+
+  expect left_to_check.is_empty()
+}
+
+test "when I'm in the way of both, they move to places of their own" {
+  var inside = opened(wide)
+  draw(edit inside, 0, Point(40.0, 320.0), Point(600.0, 320.0))
+  inside.bring_out_doodles(whole_breath, wide)
+  expect inside.doodles.map(doodle => sides(doodle.area))
+    == [[38.0, 118.0, 226.0, 187.0], [444.0, 118.0, 576.0, 212.0]]
+}
