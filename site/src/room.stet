@@ -32,28 +32,30 @@ pub fn around_mirror(frame: Frame) -> Rect {
 // It's a whole number of cells each way, so what's moved covers its cells just as it did.
 pub fn find(area: Rect, obstacles: [Obstacle], frame: Frame) -> Point? {
   opening = within_car_frame(frame)
-  all = obstacles + [Obstacle { core: around_mirror(frame) }]
   highest = (opening.top - area.top).ceil().to_int_clamped()
   lowest = (opening.bottom - area.bottom).floor().to_int_clamped()
+
+  // A crowded glass has many thousands of obstacles, but a few of them rule out most places.
+  var met: List<Obstacle> = [Obstacle { core: around_mirror(frame) }]
   for down in highest..=lowest by row_spacing {
-    if find_in_row(area, F64(down), all, opening) is some(step) { return step }
+    var step = Point((opening.left - area.left).ceil(), F64(down))
+    while opening.holds(area.shifted(step)) {
+      place = area.shifted(step)
+      if furthest_in_the_way(met, place) is some(obstacle) {
+        past = obstacle.core.right + obstacle.radius + gap
+        step.x = max((past - area.left).floor(), step.x) + 1.0
+      } else {
+        met.push(furthest_in_the_way(obstacles, place) else return step)
+      }
+    }
   }
 
   none
 }
 
-fn find_in_row(area: Rect, down: F64, obstacles: [Obstacle], opening: Rect) -> Point? {
-  row = Rect { ..area.shifted(Point(0.0, down)), left: opening.left, right: opening.right }
-  near = obstacles.filter(obstacle => not obstacle.is_clear_of(row))
-  var step = Point((opening.left - area.left).ceil(), down)
-  while opening.holds(area.shifted(step)) {
-    place = area.shifted(step)
-    in_the_way = near.filter(obstacle => not obstacle.is_clear_of(place))
-    edge = in_the_way.map(obstacle => obstacle.core.right + obstacle.radius).max() else return step
-
-    // Jumping past all of them, and not creeping, keeps this quick on a crowded glass.
-    step.x = max((edge + gap - area.left).floor(), step.x) + 1.0
-  }
-
-  none
+// The one that's furthest right and down is also in the way of the most places still to be tried.
+fn furthest_in_the_way(obstacles: [Obstacle], area: Rect) -> Obstacle? {
+  obstacles
+    .filter(obstacle => not obstacle.is_clear_of(area))
+    .max_by(obstacle => (obstacle.core.right + obstacle.core.bottom).to_int_clamped())
 }
