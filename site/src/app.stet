@@ -42,6 +42,11 @@ claim never uses car.take_back except [commands.run]
 claim never uses Pane.smear except [Glass.rub, Glass.leave_ghost, Glass.leave_doodle]
 claim never uses History.rewrite except [erasing.erase]
 
+// Only the page's first glass has doodles, and only a breath brings them out.
+claim never uses Inside.hide_doodles except [opening.doodle]
+claim never uses Glass.leave_doodle except [Inside.bring_out_doodles]
+claim never uses Inside.bring_out_doodles except [car.exhale]
+
 // Only these draw or add to a link. The first two claim that it's all in the picture, and Put back
 // only repeats what they drew.
 claim never uses Finger.press except [car.press, car.drag, car.put_back]

@@ -153,14 +153,14 @@ pub fn put_back() {
 
 // A deep breath starts low on the glass, and reaches past every corner of the frame.
 pub fn breathe() {
-  claim @windshield.inside.still_shows(old @windshield.inside)
+  claim @windshield.inside.still_shows(old @windshield.inside) and identical(@sketch, old @sketch)
 
   center = @frame.at(0.5, 0.7)
   exhale(center, 1.15 * center.distance_to(@frame.at(0.0, 0.0)))
 }
 
 pub fn puff(at: Point) {
-  claim @windshield.inside.still_shows(old @windshield.inside)
+  claim @windshield.inside.still_shows(old @windshield.inside) and identical(@sketch, old @sketch)
 
   exhale(at, puff_reach)
 }

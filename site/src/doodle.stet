@@ -4,7 +4,7 @@ import ./breath { Breath }
 import ./finger { Tip }
 import ./frame { Frame }
 import ./point { Point }
-import ./rect { Rect }
+import ./rect { Rect, shifting_keeps_inside }
 import ./room { Obstacle }
 import ./stroke { Stroke }
 
@@ -18,6 +18,7 @@ pub type Doodle {
   pub readonly hidden: List<Point>,
   pub readonly has_shown: Bool = false,
 }
+  claim every dab in @hidden { not @area.leaves_out(dab) }
 
 pub fn Doodle.new(lines: [List<Point>]) -> Doodle {
   hidden = lines.flat_map(points => Stroke { radius: dab_radius, points }.path(1.5))
@@ -34,30 +35,44 @@ pub fn Doodle.come_out(
   drawing: [Obstacle],
   reserved: [Obstacle],
 ) -> List<Point> {
-  if @hidden.is_empty() { return [] }
-  step = @step_to_room(frame, drawing, reserved) else return []
-  var shown = List<Point>(), hidden = List<Point>()
-  for dab in @hidden {
-    at = dab + step
-    if frame.shows(at) and at.distance_to(breath.center) < breath.reach {
-      shown.push(at)
-    } else {
-      hidden.push(at)
+  spec is_in_the_way = any obstacle in drawing { not obstacle.is_clear_of(old @area) }
+
+  // What comes out is in a rectangle that's clear of the drawing. Until then, nothing is settled.
+  claim every dab in result { not @area.leaves_out(dab) }
+  claim if result.is_empty() {
+    identical(self, old self)
+  } else {
+    @has_shown and every obstacle in drawing { obstacle.is_clear_of(@area) }
+  }
+
+  // It moves only if it has to, only before it has shown, and only to a place that fits.
+  claim identical(@area, old @area)
+    or (is_in_the_way and not old @has_shown and room.fits(@area, drawing + reserved, frame))
+
+  // No dab is lost, and with nothing in the way, a breath brings out just those that it reaches.
+  claim result.size + @hidden.size == old @hidden.size
+  claim is_in_the_way or identical(result, (old @hidden).filter(dab => reaches(breath, dab, frame)))
+
+  var area = @area, dabs = @hidden
+  if not drawing.all(obstacle => obstacle.is_clear_of(area)) {
+    // What has shown is a ghost, and ghosts last, so the rest has to wait where it is.
+    if @has_shown { return [] }
+    step = room.find(area, drawing + reserved, frame) else return []
+    prove every dab in dabs { not area.shifted(step).leaves_out(dab + step) } by {
+      shifting_keeps_inside(area, dab, step)
     }
+
+    (area, dabs) = (area.shifted(step), dabs.map(dab => dab + step))
   }
 
-  if not shown.is_empty() {
-    (@area, @hidden, @has_shown) = (@area.shifted(step), hidden, true)
-  }
-
+  shown = dabs.filter(dab => reaches(breath, dab, frame))
+  if shown.is_empty() { return [] }
+  (@area, @has_shown) = (area, true)
+  @hidden = dabs.filter(dab => not reaches(breath, dab, frame))
   shown
 }
 
-// Returns how far it has to move, or none if it has nowhere to come out.
-fn Doodle.step_to_room(self, frame: Frame, drawing: [Obstacle], reserved: [Obstacle]) -> Point? {
-  if drawing.all(obstacle => obstacle.is_clear_of(@area)) { return Point(0.0, 0.0) }
-
-  // What has shown is a ghost, and ghosts last, so the rest has to wait where it is.
-  if @has_shown { return none }
-  room.find(@area, drawing + reserved, frame)
+// What the window hides isn't seen, so it's left free to move.
+fn reaches(breath: Breath, dab: Point, frame: Frame) -> Bool {
+  frame.shows(dab) and dab.distance_to(breath.center) < breath.reach
 }

@@ -10,6 +10,7 @@ import ./frame { Frame }
 import ./glass { Glass }
 import ./pane { Side, ticks_per_turn }
 import ./point { Point }
+import ./rect { Rect }
 import ./room { Obstacle }
 import ./running { outweighs_grip }
 import ./sketch { Part }
@@ -108,10 +109,27 @@ pub fn Inside.leave_ghosts(edit self, strokes: [Stroke]) {
   }
 }
 
-pub fn Inside.hide_doodles(edit self, frame: Frame) { @doodles = doodles.left_behind(frame) }
+pub fn Inside.hide_doodles(edit self, frame: Frame) {
+  claim identical(@glass, old @glass)
+
+  @doodles = doodles.left_behind(frame)
+}
 
 // Leaves the oil of as much of the doodles as a breath is going to reach.
 pub fn Inside.bring_out_doodles(edit self, breath: Breath, frame: Frame) {
+  spec earlier = (old @glass.history).marks()
+
+  // Each dab is in a rectangle that's clear of every touch of the visitor's fingers.
+  claim before Glass.leave_doodle(_, dab, _) {
+    any area: Rect {
+      not area.leaves_out(dab) and every mark in earlier {
+        not mark.is_by_visitor() or Obstacle.disc(mark.center, mark.radius).is_clear_of(area)
+      }
+    }
+  }
+
+  claim identical(@glass.beads, old @glass.beads) and identical(@fingers, old @fingers)
+
   if @doodles.all(doodle => doodle.hidden.is_empty()) { return }
   drawing = @glass.history.marks()
     .filter(mark => mark.is_by_visitor())

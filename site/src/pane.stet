@@ -167,7 +167,9 @@ pub fn shed_row(edit mist: [u8], smudge: [u8]) {
   require mist.size == smudge.size
   claim every i, before in old mist { min(before, resting_mist) <= mist[i] <= before }
 
-  for i in 0..mist.size { mist[i] = min(mist[i], max(breath_held(smudge[i]), resting_mist)) }
+  for i in 0..mist.size {
+    mist[i] = min(mist[i], max(breath_held(smudge[i]), resting_mist))
+  }
 }
 
 // Thickens the mist on a disc by a moment's worth of breath, which is weaker toward its edge.

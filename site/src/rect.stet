@@ -9,10 +9,13 @@ pub fn Rect.new(top_left: Point, bottom_right: Point) -> Rect {
 
 // Returns the smallest one that holds a disc of this radius at each of the points.
 pub fn Rect.around(points: [Point], radius: F64) -> Rect {
-  require not points.is_empty()
+  require not points.is_empty(), radius >= 0.0
+  claim every point in points { not result.leaves_out(point) }
 
   var low = points[0], high = points[0]
-  for point in points {
+  for done, point in points {
+    invariant every earlier in points[..done] { not Rect(low, high).leaves_out(earlier) }
+
     low = Point(min(low.x, point.x), min(low.y, point.y))
     high = Point(max(high.x, point.x), max(high.y, point.y))
   }
@@ -22,6 +25,14 @@ pub fn Rect.around(points: [Point], radius: F64) -> Rect {
 
 pub fn Rect.shifted(self, step: Point) -> Rect {
   Rect(Point(@left, @top) + step, Point(@right, @bottom) + step)
+}
+
+pub spec fn Rect.leaves_out(self, point: Point) -> Bool {
+  point.x < @left or point.x > @right or point.y < @top or point.y > @bottom
+}
+
+pub proof fn shifting_keeps_inside(area: Rect, point: Point, step: Point) {
+  claim area.leaves_out(point) or not area.shifted(step).leaves_out(point + step)
 }
 
 pub fn Rect.holds(self, other: Rect) -> Bool {
