@@ -95,10 +95,6 @@ proof fn longer_sides_reach_further(across: F64, down: F64, x: F64, y: F64) {
   require x.abs() <= 3000.0, y.abs() <= 3000.0
   require 0.0 <= across <= x.abs() + 1e-11, 0.0 <= down <= y.abs() + 1e-11
   claim (across * across + down * down).sqrt() <= (x * x + y * y).sqrt() + 0.005
-
-  prove across * across <= x * x + 1e-7
-  prove down * down <= y * y + 1e-7
-  prove across * across + down * down <= x * x + y * y + 1e-6
 }
 
 proof fn gap_survives_rounding(near: F64, far: F64, radius: F64) {
