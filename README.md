@@ -11,6 +11,12 @@ run down your picture.
 
 It's written in Stet, whose pages are experimental. It has been tried only in Chromium.
 
+## An open question
+
+Should a doodle that has already shown move, if you then draw over it and breathe again? "A doodle
+never comes out across my drawing" suggests so, but moving it would erase a ghost, and ghosts last.
+So today it stays, even once the mist has hidden it again.
+
 ## Using it
 
 - **Draw** with a mouse, or with several fingers at once, in three widths (F). By keyboard, Tab to
@@ -131,6 +137,30 @@ A new method of `Inside` or `Pane` has to prove that it keeps the ghosts. A new 
 could still get round the rules on wipers and ghosts, by putting back a copy of an earlier inside or
 calling `first_windshield`. So give it a claim like those on its neighbors.
 
+**A doodle never comes out across your drawing,** unless you drew over what had already shown. None
+of its oil is on the glass until a breath reaches it, so making room never erases anything.
+
+- Proved: a breath leaves a doodle's oil only in a rectangle that's more than 10 cells from every
+  touch of your fingers in the glass's history. On the glass, every point of such a rectangle is
+  that far from them too, give or take a hundredth.
+- Proved: a doodle moves only if something is in its way and none of it has shown, and only to a
+  place that's clear of all that it's told to avoid. With nothing in its way, a breath brings out
+  just what it reaches, unmoved. One that brings out none of it settles nothing.
+- Checked by the compiler: only the page's opening hides doodles, and only a breath brings one out.
+- Only tested: that your touches are marked as yours, that it's told to avoid the heart and the
+  other doodle, where the mirror and the car's frame are, that room is found when there is some, and
+  that a moved doodle keeps its shape. So is its look, which tests find to be exactly that of oil
+  that had always been there, even on glass that's still white from an earlier breath.
+
+**Making room changes none of your strokes, and no link.**
+
+- Proved: starting a breath leaves the drawing that Send reads as it was, erases no ghost, and
+  thickens no mist. Bringing out the doodles changes no bead or finger.
+- Only tested: that the cells along your strokes keep just the mist and oil that they had.
+
+Starting the first breath took about 15 ms, or 50 with 200 strokes or the longest drawing that a
+link holds. With four times that drawing it took 180.
+
 **A stroke that you've taken back is in no new link and no ghost, until you put it back.** The glass
 keeps a history of what has touched it. Take back drops the stroke from that, and works out the
 cells under it again from what's left.
@@ -140,8 +170,8 @@ cells under it again from what's left.
   again doesn't bring it back into the link.
 - Proved: wherever the history says that the stroke left oil, there's then no more oil than some
   other mark in the history left there. So where nothing else was drawn, there's none.
-- Proved: each touch of a finger, and each hidden ghost, is noted in the history. The compiler
-  checks that nothing else leaves oil.
+- Proved: each touch of a finger, each hidden ghost and each doodle's oil is noted in the history.
+  The compiler checks that nothing else leaves oil.
 - Only tested: that strokes are numbered in the order that they began, that a finger's marks carry
   its stroke's number, and that they're noted just where the oil went.
 
@@ -199,10 +229,11 @@ It's all in site/src.
 |-|-|
 | bead, beads, pane, running, glass, finger, breath, inside | The rules for the inside of the glass |
 | history, erasing, stencil, strip | What has touched the glass, and taking a stroke off it |
+| doodle, room | When and where a doodle comes out |
 | wipers, outside, windshield | The outside, and the claims that keep the two apart |
 | street, traffic, doodles, voices | What there is to see and hear |
 | stroke, sketch, message, drawing | Drawings as lines, as links, and kept for Put back and Undo |
-| point, frame, noise | Geometry, and numbers that look random |
+| point, rect, frame, noise | Geometry, and numbers that look random |
 | car, commands, undo, keyboard, opening, audio | The page's state, and what changes it |
 | app, picture, dashboard, help | The views, and in app the claims about every handler |
 | paint/ | The painting of the canvas |
