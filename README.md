@@ -137,8 +137,8 @@ A new method of `Inside` or `Pane` has to prove that it keeps the ghosts. A new 
 could still get round the rules on wipers and ghosts, by putting back a copy of an earlier inside or
 calling `first_windshield`. So give it a claim like those on its neighbors.
 
-**A doodle never comes out across your drawing,** unless you drew over what had already shown. None
-of its oil is on the glass until a breath reaches it, so making room never erases anything.
+**A doodle never comes out across your drawing,** though you can draw over one that a breath has
+already brought out. None of its oil is on the glass until then, so making room erases nothing.
 
 - Proved: a breath leaves a doodle's oil only in a rectangle that's more than 10 cells from every
   touch of your fingers in the glass's history. On the glass, every point of such a rectangle is
@@ -147,10 +147,10 @@ of its oil is on the glass until a breath reaches it, so making room never erase
   place that's clear of all that it's told to avoid. With nothing in its way, a breath brings out
   just what it reaches, unmoved. One that brings out none of it settles nothing.
 - Checked by the compiler: only the page's opening hides doodles, and only a breath brings one out.
-- Only tested: that your touches are marked as yours, that it's told to avoid the heart and the
-  other doodle, where the mirror and the car's frame are, that room is found when there is some, and
-  that a moved doodle keeps its shape. So is its look, which tests find to be exactly that of oil
-  that had always been there, even on glass that's still white from an earlier breath.
+- Only tested: that your touches are marked as yours, what a breath reaches, that a doodle is told
+  to avoid the heart and the other one, where the mirror and the car's frame are, that room is found
+  when there is some, and that a moved doodle keeps its shape. So is its look, which tests find to
+  be that of oil that had always been there, even on glass that's still white from a breath.
 
 **Making room changes none of your strokes, and no link.**
 

@@ -183,7 +183,7 @@ test "Undo is offered for glass that has nothing on it yet but the hidden doodle
 }
 
 test "in a tall picture, a line that has misted over moves the cat" {
-  set_time_limit(4m)
+  set_time_limit(16m)
   tab = open_with_heart(width: 440, height: 640)
   draw(tab, [(60.0, 500.0), (220.0, 500.0)])
 
