@@ -79,18 +79,25 @@ The proofs are about calls that return. They don't show that the code never pani
 page's state also rely on Stet's model of a page, which is experimental. None of these rules is left
 to a check at run time, except the one that says so.
 
+The proofs about links stop at the *saved lines*, the record of your strokes that Send reads.
+Turning those into a link, and a link back into a drawing, is only tested. So is all the painting.
+
+A finger leaves *oil* on the glass, which a breath shows as a ghost. The glass's *history* lists
+what has touched it. The glass is 640 *cells* across, and time passes in *ticks*, 60 to a second.
+
 **When beads merge, the new bead holds exactly the sum of their water.**
 
 - Proved: however long a chain of merges is, the new bead holds the sum of just the beads that it
   touched and swallowed, and every other bead is left as it was.
 - Proved: drawing and dripping neither make nor lose water. Every unit is in the mist, in a bead, on
-  a finger, or has run off the bottom. Take back is outside this sum, since it brings back mist and
+  a finger, or counted as drained away. Take back is outside this sum, since it brings back mist and
   removes beads.
 - Proved: a breath adds a quarter to the water of the still beads that it feeds, and feeds no
   running one. So a drip can't swell without limit by keeping pace with it.
-- Proved: when beads dry, each loses the same set amount, and only those that it empties disappear.
-- Only tested: that a breath feeds a bead once if it neither moves nor merges, how often beads dry,
-  and how fast the mist changes. So there's no proof of the total over a whole tick.
+- Proved: when beads dry, each loses the same amount, and only those left empty disappear.
+- Only tested: that water drains away only off the bottom, that a breath feeds a bead once if it
+  neither moves nor merges, how often beads dry, and how fast the mist changes. So there's no proof
+  of the total over a whole tick.
 
 **A bead runs only once it outweighs the grip of the glass beneath it.**
 
@@ -103,8 +110,7 @@ to a check at run time, except the one that says so.
 - Only tested: the formulas for a bead's radius and for distance, which the claims share with the
   code, and that a heavy bead really goes downhill, prefers a wet track and leaves droplets.
 
-**Against the same grip, a heavier drip runs faster, up to 1.3 cells a tick and never more.** The
-glass is 640 cells across, and there are 60 ticks a second.
+**Against the same grip, a heavier drip runs faster, up to 1.3 cells a tick and never more.**
 
 - Proved: one slide moves a bead no more than 1.3 cells, give or take a millionth for rounding,
   however heavy it is and wherever it is on the glass.
@@ -112,95 +118,94 @@ glass is 640 cells across, and there are 60 ticks a second.
 
 **The wipers never remove anything drawn on the inside.**
 
-- Proved: setting their speed, or running the W key's command, changes nothing inside. Each of the
-  page's ticks leaves the inside just as one tick would in a car with no wipers, and the number of
-  ticks between two times depends only on those times.
-- Checked by the compiler, for every handler and task: there's no other way to tick the inside, only
-  the commands and opening a link can clean it, only the commands can take back a stroke, and the
-  wipers' buttons can't clean, take back, rub or breathe.
-- Only tested: which key runs which command, the times that each frame passes on, and the painting.
-  One test draws the same picture with and without the wipers, and compares its pixels.
+- Proved: switching the wipers changes nothing inside. Each tick leaves the inside just as it would
+  in a car with no wipers, and only the clock decides how many ticks there are.
+- Checked by the compiler: nothing else makes time pass inside, and the wipers' buttons can't clean,
+  take back, draw or breathe.
+- Only tested: which key does what, and reading the clock. One test draws the same picture with and
+  without the wipers, and compares its pixels.
 
 **Ghosts last,** until their stroke is taken back, or Clean, Undo or a link replaces the glass.
 
-- Proved: no finger, drip, breath or passing of time erases a fingerprint, though time fades a fresh
-  one to a set level. Nor does resizing the window, choosing a fingertip or Put back. Breath never
-  thickens the mist on such a print past 190, out of 255.
+- Proved: no finger, drip, breath or passing of time erases a ghost, though time fades fresh oil to
+  a set level. Nor does resizing the window, choosing a fingertip or Put back. Where the oil is at
+  that level or above, breath never thickens the mist past 190, out of 255.
 - Proved: replacing the glass hands back every stroke and ghost that was on it, and every stroke
   that could be put back. The compiler checks that they're passed on to Undo. That the button then
   appears and works is only tested.
 - Proved: a breath always starts, unless one of the same size is already spreading from that spot.
-- Only tested: that a finger leaves a print wherever it clears the mist, and that breath whitens the
+- Only tested: that a finger leaves oil wherever it clears the mist, and that breath whitens the
   glass around it enough for it to show.
 
 A new method of `Inside` or `Pane` has to prove that it keeps the ghosts. A new function in car.stet
 could still get round the rules on wipers and ghosts, by putting back a copy of an earlier inside or
 calling `first_windshield`. So give it a claim like those on its neighbors.
 
-**A doodle never comes out across your drawing,** though you can draw over one that a breath has
-already brought out. None of its oil is on the glass until then, so making room erases nothing.
+**A doodle never comes out across your drawing.** Today that holds only for what you drew before a
+breath first reached it. The part that a breath has reached stays, even if too little showed for you
+to notice. If you draw there afterward, the next breath shows it across your drawing.
 
-- Proved: a breath leaves a doodle's oil only in a rectangle that's more than 10 cells from every
-  touch of your fingers in the glass's history. On the glass, every point of such a rectangle is
-  that far from them too, give or take a hundredth.
-- Proved: a doodle moves only if something is in its way and none of it has shown, and only to a
-  place that's clear of all that it's told to avoid. With nothing in its way, a breath brings out
-  just what it reaches, unmoved. One that brings out none of it settles nothing.
+- Proved: a doodle is made of dabs of oil, and a breath leaves a dab only if its middle is more than
+  10 cells from every touch of yours in the history, give or take a hundredth.
+- Proved: a doodle moves only if something is in its way and no breath has reached it yet, and only
+  to a place that's clear of all that it's told to avoid. With nothing in its way, a breath brings
+  out just the dabs that it reaches, unmoved. One that reaches none leaves it free to move.
 - Checked by the compiler: only the page's opening hides doodles, and only a breath brings one out.
-- Only tested: that your touches are marked as yours, what a breath reaches, that a doodle is told
-  to avoid the heart and the other one, where the mirror and the car's frame are, that room is found
-  when there is some, and that a moved doodle keeps its shape. So is its look, which tests find to
-  be that of oil that had always been there, even on glass that's still white from a breath.
+- Only tested: that the dabs' rims keep their distance too, that your touches are marked as yours,
+  that nothing else counts as in the way, and what a breath reaches.
+- Only tested: that room is found when there is some, that it's clear of the heart, the other
+  doodle, the mirror and the car's frame, that a doodle keeps its shape and its look, and that Undo
+  returns the hidden doodles.
 
 **Making room changes none of your strokes, and no link.**
 
-- Proved: starting a breath leaves the drawing that Send reads as it was, erases no ghost, and
+- Proved: starting a breath, which is when room is made, changes no saved line, erases no ghost, and
   thickens no mist. Bringing out the doodles changes no bead or finger.
 - Only tested: that the cells along your strokes keep just the mist and oil that they had.
 
 Starting the first breath took about 15 ms, or 50 with 200 strokes or the longest drawing that a
 link holds. With four times that drawing it took 180.
 
-**A stroke that you've taken back is in no new link and no ghost, until you put it back.** The glass
-keeps a history of what has touched it. Take back drops the stroke from that, and works out the
-cells under it again from what's left.
+**A stroke that you've taken back is in no new link and no ghost, until you put it back.** Take back
+drops the stroke from the history, and works out the cells under it again from what's left.
 
-- Proved: Take back removes every part of the highest-numbered stroke from the drawing that Send
-  reads, erases that same number from the glass, and ends every held pointer's stroke. Drawing
-  again doesn't bring it back into the link.
-- Proved: wherever the history says that the stroke left oil, there's then no more oil than some
-  other mark in the history left there. So where nothing else was drawn, there's none.
+- Proved: strokes have numbers, and Take back removes all of the highest-numbered one from both the
+  saved lines and the history. It ends any stroke that you're still drawing. Drawing again doesn't
+  bring it back into the saved lines.
+- Proved: wherever the history says that the stroke left oil, there's then no more than some other
+  touch left there. So where nothing else was drawn, there's none.
 - Proved: each touch of a finger, each hidden ghost and each doodle's oil is noted in the history.
   The compiler checks that nothing else leaves oil.
-- Only tested: that strokes are numbered in the order that they began, that a finger's marks carry
+- Only tested: that strokes are numbered in the order that they began, that a finger's touches carry
   its stroke's number, and that they're noted just where the oil went.
 
 **Taking back a stroke never harms any other stroke or ghost.**
 
-- Proved: the link keeps every other stroke, and the history keeps the marks of every other stroke
-  and ghost. Each cell keeps the oil that it had, or has that of all those marks, which may have
-  faded to the set level.
+- Proved: every other stroke stays in the saved lines, and every other stroke and ghost stays in the
+  history. Their oil stays on the glass, though it may have faded to the set level.
 - Proved: just the beads on the stroke or within a cell of it go. The others keep place and water.
 - Only tested: the mist, and what happens to tracks. Apart from drips, tests find every cell to be
   exactly as it is on glass where the stroke was never drawn, whatever breaths and waits came since.
 
 **Taking back any number of strokes, and then putting them all back, gives the very same link.**
 
-- Proved: the drawing that Send reads then has the same lines in the same order.
+- Proved: the saved lines are then the same, and in the same order.
 - Only tested: that a stroke is drawn on the glass again in its own place and width.
 
 With 200 handwritten strokes, eight breaths and all their drips, Take back took about 50 ms on a
 machine where a frame takes 30, and Put back took 5. The time grows with the stroke's area and with
 what has touched it, so a scribble over that whole picture took about a second, or four by palm.
+Recent breaths count too: after 30 in a minute, one zigzag by palm took 4.5 seconds.
 
-**A link holds all that you drew in the picture and kept, and nothing that you drew outside it.**
+**A link holds all that you drew in the picture and kept, and nothing that you drew outside it.** If
+that's more than 40,000 cells of line, Send gives a warning and no link.
 
 - Proved: a visitor's finger is pressed and dragged only to places in the picture as it is at that
-  moment. Only such places are added to the drawing that Send reads, and no press or move takes one
-  away. After each move, a held pointer has its finger on the glass just if it's in the picture.
-  That a line's crossing with an edge is in the picture is checked on every call that finds one.
+  moment. Only such places are added to the saved lines, and no press or move takes one away. After
+  each move, a held pointer is drawing if it's in the picture, and otherwise isn't.
+- Checked on every call: that the point found for a line's crossing of an edge is in the picture.
 - Proved: a finger that leaves the picture and comes back neither makes nor loses any water.
-- Checked by the compiler: nothing else draws with a finger, or adds to that drawing, but Put back.
+- Checked by the compiler: nothing else draws with a finger, or adds a saved line, but Put back.
   It repeats a stroke that was in the picture when you drew it.
 - Only tested: where the picture's edges are, where a line crosses them, where the water is left,
   and that every part in the picture gets into the link. A link follows a stroke to within 4
@@ -212,10 +217,10 @@ The opening heart is drawn whole in any window, and is never in a link.
 
 **An address that isn't a whole message never changes what's on the glass.**
 
-- Proved: unless the text after `#` begins with a count and has just that many points, opening it
-  leaves the glass, and the drawing that Send reads, as they were.
-- Only tested: that the warning shows, that a whole link does open, and that nothing opens but the
-  very text that Send would make.
+- Proved: unless the text after `#` begins with a count and has just that many points, it's refused,
+  and reading it changes neither the glass nor the saved lines.
+- Only tested: that the page then does nothing but warn you, that a whole link does open, and that
+  nothing opens unless it's written just as Send writes a link.
 
 The rest is only tested too: where a finger leaves its water, the rain, the traffic, fitting a
 message to the window, and the controls. The page tests read pixels back from the canvas. The
@@ -225,18 +230,15 @@ sound's switch and its levels are tested, but nobody has listened to it.
 
 It's all in site/src.
 
-| Files | What they hold |
-|-|-|
-| bead, beads, pane, running, glass, finger, breath, inside | The rules for the inside of the glass |
-| history, erasing, stencil, strip | What has touched the glass, and taking a stroke off it |
-| doodle, room | When and where a doodle comes out |
-| wipers, outside, windshield | The outside, and the claims that keep the two apart |
-| street, traffic, doodles, voices | What there is to see and hear |
-| stroke, sketch, message, drawing | Drawings as lines, as links, and kept for Put back and Undo |
-| point, rect, frame, noise | Geometry, and numbers that look random |
-| car, commands, undo, keyboard, opening, audio | The page's state, and what changes it |
-| app, picture, dashboard, help | The views, and in app the claims about every handler |
-| paint/ | The painting of the canvas |
+| Files | What they hold | |-|-| | bead, beads, pane, running, glass, finger, breath, inside | The
+rules for the inside of the glass | | history, erasing, stencil, strip | What has touched the glass,
+and taking a stroke off it | | doodle, room | When and where a doodle comes out | | wipers, outside,
+windshield | The outside, and the claims that keep the two apart | | street, traffic, doodles,
+voices | What there is to see and hear | | stroke, sketch, message, drawing | Drawings as lines, as
+links, and kept for Put back and Undo | | point, rect, frame, noise | Geometry, and numbers that
+look random | | car, commands, undo, keyboard, opening, audio | The page's state, and what changes
+it | | app, picture, dashboard, help | The views, and in app the claims about every handler | |
+paint/ | The painting of the canvas |
 
 The page uses Stet's look, icons, dialog, toasts, tooltips and shortcuts. It leaves out
 extra/gestures, which joins fingers into one pan or pinch, since here each draws its own line. It
