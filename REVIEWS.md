@@ -61,3 +61,65 @@ README.md names each of these gaps.
    draw a house from x = 170 to 427 and y = 128 to 405, and breathe. There's no room, so HELLO is
    left out. That keeps the rule, but the ticket's cases are all in a taller picture than a
    laptop's.
+
+## 2027-01-08, of 97a23e1
+
+I looked where the review above didn't, in the built page in Chromium. I tried ten fingers at once,
+a long press, a pen, nine small or odd window sizes, Photo, and Sound, whose output I measured but
+didn't hear. I also tried a slow processor, a hidden tab, leaving and coming Back, a graphics reset,
+and five minutes of scribbling, 268,000 cells in all, which took a frame from 23 ms to about 40.
+Nothing panicked.
+
+A test that I didn't commit ran water and grip through 8,640 ticks of random strokes and breaths.
+Running neither made nor lost water, held beads stayed, and heavy ones went downhill within the top
+speed. Water drained only at the bottom, and every drip had stopped two minutes later.
+
+The code hasn't changed, so the bugs and questions above still stand. Cases begin as they do there.
+
+### Bugs
+
+**1. A stroke that's drawn while the page is busy loses its shape, so a circle becomes a dot.**
+
+- Input: press Breathe five times, two seconds apart. With the palm, draw one stroke through
+  (30, 60), (610, 120), (30, 180), (610, 240), (30, 300), (610, 360) and (30, 400). Choose the
+  middle tip, wait a second, and press Z. After 0.3 s, draw a circle of radius 60 around (140, 100),
+  from (200, 100) and back, in 0.6 s. I sent it as 72 mouse moves, without waiting for the page.
+- Right answer: the circle, even if it shows late. README.md says that a link holds all that you
+  drew in the picture, and follows a stroke to within 4 cells.
+- What it did: the glass has one dot at (200, 100), and so has the link, with no warning. On an idle
+  page the same circle has 29 points. How much is lost depends on the machine: after two breaths, a
+  like circle lost over half its round to one straight line. It needs no Take back, either. With the
+  processor slowed four times, as for a cheap phone, one drawn during a breath had only 8 points.
+
+**2. After the browser's graphics are reset, the picture stays broken, and strokes show in the wrong
+place.**
+
+- Input: in a window of 1280 by 800, draw a V. Have the graphics process restart, as it does when a
+  driver resets. I used the debugging protocol's `Browser.crashGpuProcess`, with an accelerated
+  canvas (`--use-gl=angle --use-angle=swiftshader --ignore-gpu-blocklist --enable-gpu-rasterization
+  --enable-unsafe-swiftshader`). Wait 15 seconds, and draw from (900, 500) to (1100, 600).
+- Right answer: the picture as before, with the line under the pointer, since the browser has
+  restored the canvas by then.
+- What it did: the street, the car and the beads are gone. The fog is a gray slab of half the size,
+  at the left of a black page, and the line shows from (450, 390) to (550, 440). It was still so ten
+  seconds later. Resizing the window mends it, but nothing says so, and the obvious cure, a reload,
+  loses the drawing.
+
+### For the owner to decide
+
+1. **May wiping the glass hide a ghost for good?** Open `#AAAERzmIBzpQSMmICMpQ`. With the palm, wipe
+   to and fro between x = 230 and 410, at y = 140, 180, 220, 260 and 300, as anyone might on a foggy
+   window. Wait four minutes, and breathe. There's one even patch, with only the bars' tips outside
+   it. Take back returns them. README.md says that no finger erases a ghost, but its proof only
+   keeps the oil, so it allows this.
+2. **Should a double click on Undo be safe?** Draw two lines, press Z twice, and Clean. Double click
+   Undo. The second click draws a dot at (545, 53), so both lines can never be put back, and the
+   link is that dot. If you drew something after Clean, the second click lands on the next Undo
+   instead, and undoes the first.
+3. **Should Space or Enter clean the glass after you've drawn on it?** Click Clean, draw with the
+   mouse, and press Enter, which Help says breathes on a spot. The button still has the focus, so
+   the new drawing is cleaned away, with six seconds to undo it. Space does the same. Help does say
+   to Tab to the glass first.
+4. **May resizing in mid stroke draw a line?** Tab to the glass, hold Space, and press the right
+   arrow briefly. Still holding Space, make the picture 440 by 640, and press it again. The stroke
+   and its link gain a diagonal of about 70 cells that nobody drew.
