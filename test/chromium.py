@@ -103,11 +103,11 @@ class Tab:
     def send(self, method, **params):
         self.unanswered.append(self.browser.send(method, self.session, **params))
 
-    def catch_up(self):
+    def catch_up(self, frames=3):
         """Waits until the page has dealt with all that it was sent, and has painted it."""
         while self.unanswered:
             self.browser.reply(self.unanswered.pop())
-        self.wait_frames(3)
+        self.wait_frames(frames)
 
     def evaluate(self, script):
         answer = self.call(
@@ -149,12 +149,13 @@ class Tab:
         self.send("Runtime.evaluate", expression=loop)
         time.sleep(0.1)
 
-    def point(self, pointer, step, place):
+    def point(self, pointer, step, place, finger=0):
         """`pointer` is mouse, pen or touch, and `step` is down, move or up. It doesn't wait."""
         x, y = place
         if pointer == "touch":
             kind = {"down": "touchStart", "move": "touchMove", "up": "touchEnd"}[step]
-            self.send("Input.dispatchTouchEvent", type=kind, touchPoints=[{"x": x, "y": y}])
+            touch = {"x": x, "y": y, "id": finger}
+            self.send("Input.dispatchTouchEvent", type=kind, touchPoints=[touch])
         else:
             kind = {"down": "mousePressed", "move": "mouseMoved", "up": "mouseReleased"}[step]
             self.send("Input.dispatchMouseEvent", type=kind, x=x, y=y, pointerType=pointer,
