@@ -6,6 +6,7 @@ run down your picture.
 
     stet run --watch    # serves it at http://127.0.0.1:8080
     stet test           # needs Node 22.15 or later, and Chromium
+    stet test --scripts # also runs the built page from test/, which needs Python 3.11
     stet prove
     stet release        # writes the site to site/dist
 
@@ -21,6 +22,9 @@ So today it stays, even once the mist has hidden it again.
 
 - **Draw** with a mouse, or with several fingers at once, in three widths (F). By keyboard, Tab to
   the glass, hold Space and use the arrow keys. A drawing mists over in three or four minutes.
+- **On a busy page** a stroke may show late, but follows the whole path of your mouse, pen or
+  finger. That needs a browser that reports the moves between frames, which it does only on https or
+  localhost. Elsewhere the stroke goes straight from each frame's place to the next.
 - **A finger draws only while it's over the picture.** A stroke that leaves stops at the edge, and
   leaves its water there. If it comes back while still held, it goes on from where it comes in. The
   picture is the canvas's whole rectangle, so a line behind the mirror or the car's frame still
@@ -214,6 +218,12 @@ that's more than 40,000 cells of line, Send gives a warning and no link.
 It's the middle of a fingertip that counts, so its rim can reach past the edge. If resizing uncovers
 the place where a held pointer was outside, its stroke starts again where the pointer is next seen.
 The opening heart is drawn whole in any window, and is never in a link.
+
+**Your stroke follows your hand, on the glass and in the link, however busy the page is.**
+
+- Only tested: the built page gives the same lines for random strokes by mouse, pen and fingers,
+  whether it's idle, blocked or slowed four times. Fingers that come back into the picture within
+  one frame may be listed in either order.
 
 **An address that isn't a whole message never changes what's on the glass.**
 

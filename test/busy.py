@@ -91,6 +91,14 @@ def any_drawing_is_as_on_an_idle_page(tab, pointer, fingers, seed):
         assert lines[page] == lines["idle"], (pointer, seed, lines)
 
 
+def a_browser_that_keeps_no_moves_still_draws(tab):
+    tab.evaluate("delete PointerEvent.prototype.getCoalescedEvents")
+    start_afresh(tab)
+    tab.draw([(100, 50), (180, 50)])
+    tab.catch_up()
+    assert tab.link() == "AAACRJFWBdFW"
+
+
 with open_car() as tab:
     hands = [("mouse", 1), ("pen", 1), ("touch", 1), ("touch", 3)]
     for seed, (pointer, fingers) in enumerate(hands):
@@ -98,3 +106,4 @@ with open_car() as tab:
     for pointer in ["mouse", "touch"]:
         a_circle_stays_round(tab, pointer)
         a_dip_below_the_picture_makes_two_bars(tab, pointer)
+    a_browser_that_keeps_no_moves_still_draws(tab)

@@ -59,10 +59,24 @@ fn touch(event: PointerEvent) {
   }
 }
 
-// A release isn't always reported, as when another button is still held.
 fn follow(event: PointerEvent) {
-  buttons = browser.event_of(event.handle)?.as<MouseEvent>()?.buttons else 1
-  if buttons % 2 == 1 { car.drag(event.id, place_of(event)) } else { car.lift(event.id) }
+  latest = browser.event_of(event.handle)?.as<browser.PointerEvent>() else panic("it's a move")
+
+  // A release isn't always reported, as when another button is still held.
+  if latest.buttons % 2 == 0 { return car.lift(event.id) }
+  for move in moves_in(latest) {
+    x = event.x + (move.client_x - latest.client_x)
+    y = event.y + (move.client_y - latest.client_y)
+    car.drag(event.id, place_of(PointerEvent { ..event, x, y }))
+  }
+}
+
+// The browser joins all the moves since the last frame into one event, which on a busy page may be
+// a whole stroke. An old browser, or one on an insecure address, doesn't say what they were.
+fn moves_in(event: browser.PointerEvent) -> List<browser.PointerEvent> {
+  if not event.supports("getCoalescedEvents") { return [event] }
+  moves = event.get_coalesced_events()
+  if moves.is_empty() { [event] } else { moves }
 }
 
 fn place_of(event: PointerEvent) -> Point {
