@@ -80,7 +80,7 @@ def open_car(width=640, height=440, flags=(), first_script=""):
             tab = Tab(browser)
             tab.visit(f"http://127.0.0.1:{server.server_port}/", first_script)
             tab.resize_picture(width, height)
-            tab.wait_frames(120)
+            tab.wait_for_heart()
             yield tab
         finally:
             os.killpg(browser.process.pid, signal.SIGKILL)
@@ -125,6 +125,11 @@ class Tab:
     def wait_frames(self, count):
         for _ in range(count):
             self.evaluate("new Promise(requestAnimationFrame)")
+
+    def wait_for_heart(self):
+        """It's drawn in under 250 short waits, and a slow machine makes these just as late."""
+        for _ in range(250):
+            self.evaluate("new Promise(done => setTimeout(done, 16))")
 
     def visit(self, address, first_script):
         catch_copies = "navigator.clipboard.writeText = async text => { window.copied = text };"
