@@ -16,6 +16,20 @@ STOPPABLE_CLOCK = """{
   requestAnimationFrame = then => request(time => then(window.is_stopped ? now : now = time));
 }"""
 
+# It lists every canvas that the page paints on, without keeping any alive.
+CANVAS_LIST = """{
+  const getContext = HTMLCanvasElement.prototype.getContext, made = [];
+  HTMLCanvasElement.prototype.getContext = function (...args) {
+    made.push(new WeakRef(this));
+    return getContext.apply(this, args);
+  };
+  window.canvases = () => [...new Set(made.map(weak => weak.deref()))].filter(Boolean);
+  window.wipe = canvas => {
+    canvas.getContext('2d').reset();
+    canvas.dispatchEvent(new Event('contextrestored'));
+  };
+}"""
+
 
 def stop_the_clock(tab, width, height):
     """Returns a function that checks that the picture is as it is now."""
@@ -58,5 +72,24 @@ def the_picture_comes_back_after_each_crash(tab):
         tab.press("z")
 
 
+def canvases_in_use(tab):
+    tab.call("HeapProfiler.collectGarbage")
+    return tab.evaluate("canvases().length")
+
+
+def it_comes_back_whichever_canvas_is_wiped(tab):
+    """A browser may lose only some of them, and gives them back in any order."""
+    tab.draw([(100, 100), (150, 225), (200, 100)])
+    expect_unchanged = stop_the_clock(tab, 640, 440)
+    count = canvases_in_use(tab)
+    assert count > 1
+    for i in range(count):
+        tab.evaluate(f"wipe(canvases()[{i}])")
+        expect_unchanged(f"wiping canvas {i}")
+        assert canvases_in_use(tab) == count, "old canvases are being kept"
+
+
+with open_car(first_script=STOPPABLE_CLOCK + CANVAS_LIST) as tab:
+    it_comes_back_whichever_canvas_is_wiped(tab)
 with open_car(1280, 700, ON_THE_GPU, STOPPABLE_CLOCK) as tab:
     the_picture_comes_back_after_each_crash(tab)
