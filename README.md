@@ -75,7 +75,8 @@ So today it stays, even once the mist has hidden it again.
   gives a warning and leaves the glass alone.
 - **Photo** (P) saves a PNG, and **Sound** (S) plays the rain, the wipers and your breath.
 
-Nothing is stored, so a reload starts afresh, and gives no warning first.
+If the browser resets its graphics, the picture is painted afresh as soon as they're back, with all
+that was on the glass. Nothing is stored, so a reload starts again, and gives no warning first.
 
 ## The rules that it keeps
 
@@ -233,8 +234,9 @@ The opening heart is drawn whole in any window, and is never in a link.
   nothing opens unless it's written just as Send writes a link.
 
 The rest is only tested too: where a finger leaves its water, the rain, the traffic, fitting a
-message to the window, and the controls. The page tests read pixels back from the canvas. The
-sound's switch and its levels are tested, but nobody has listened to it.
+message to the window, and the controls. The page tests read pixels back from the canvas, and a
+script finds them the same after a graphics reset. The sound's switch and its levels are tested, but
+nobody has listened to it.
 
 ## The code
 

@@ -6,6 +6,7 @@ import ./frame { Frame }
 import ./inside { ticks_per_second }
 import ./keyboard
 import ./paint/fog { Fog }
+import ./paint/layer
 import ./paint/painter { Painter }
 import ./point { Point }
 
@@ -91,7 +92,8 @@ fn animate(canvas: HTMLCanvasElement) {
     (width, height) = size_in_pixels(canvas)
     car.set_frame(Frame.fitting(width, height))
     painter = Painter(canvas, car.frame, min(width / car.frame.width, most_pixels_per_cell), fog)
-    while size_in_pixels(canvas) == (width, height) {
+    wiped_before = layer.wiped_canvases
+    while size_in_pixels(canvas) == (width, height) and layer.wiped_canvases == wiped_before {
       painter.paint(car.windshield, (simulated_to - start) / 1000.0)
       now = await Window.next_frame()
       simulated_to = catch_up(max(simulated_to, now - longest_frame_ms), now)

@@ -9,6 +9,10 @@ pub type Pen = CanvasRenderingContext2D
 
 pub data Layer { pen: Pen, frame: Frame }
 
+// When the browser resets its graphics, it wipes a canvas and its pen forgets how it measures. Each
+// canvas is given back in its own time, and adds one to this.
+pub var wiped_canvases = 0
+
 pub fn Layer.new(frame: Frame, pixels_per_cell: F64) -> Layer {
   Layer.on(document.create_element("canvas"), frame, pixels_per_cell)
 }
@@ -29,6 +33,7 @@ pub fn square_pen(side: F64) -> Pen { sized_pen(document.create_element("canvas"
 fn sized_pen(canvas: HTMLCanvasElement, width: F64, height: F64) -> Pen {
   canvas.width = width
   canvas.height = height
+  canvas.on_contextrestored(_ => @wiped_canvases += 1)
   canvas.get_context("2d") else panic("a canvas has a 2D context")
 }
 
