@@ -1,6 +1,6 @@
 import test_tabs { BrowserTab, wait }
 
-import ./helpers { canvas, draw, is_clear, open_car, send }
+import ./helpers { canvas, draw, is_clear, link, open_car, send }
 
 with test_tabs
 
@@ -44,4 +44,41 @@ test "Enter breathes on just the spot under the keyboard's finger, as a right cl
   tab.press_in(canvas(), "enter")
   wait(2s)
   expect not is_clear(tab, 160.0, 58.0) and is_clear(tab, 570.0, 45.0)
+}
+
+const bar = [(100.0, 50.0), (180.0, 50.0)]
+
+fn tab_to(tab: BrowserTab, target: Str) {
+  for _ in 0..40 {
+    tab.press("tab")
+    if tab.is_focused(target) { return }
+  }
+
+  panic("Tab never reaches {target}")
+}
+
+test "after I draw, Enter and Space don't press Clean or Take back again, until I Tab there" {
+  set_time_limit(2m)
+  tab = open_car()
+  tab.click("Clean the glass")
+  draw(tab, bar)
+  for key in ["enter", "space"] { tab.press(key) }
+  wait(200ms)
+  expect is_clear(tab, 140.0, 50.0) and link(tab) == "AAACRJFWBdFW"
+
+  tab.click("Take back")
+  draw(tab, bar)
+  tab.press("space")
+  expect tab.is_enabled("Take back") and link(tab) == "AAACRJFWBdFW"
+
+  for (key, is_drawn) in [("z", false), ("y", true)] {
+    tab.press(key)
+    wait(200ms)
+    expect is_clear(tab, 140.0, 50.0) == is_drawn
+  }
+
+  tab_to(tab, "Clean the glass")
+  tab.press("enter")
+  wait(200ms)
+  expect not is_clear(tab, 140.0, 50.0) and tab.is_disabled("Take back")
 }
