@@ -22,6 +22,8 @@ So today it stays, even once the mist has hidden it again.
 
 - **Draw** with a mouse, or with several fingers at once, in three widths (F). By keyboard, Tab to
   the glass, hold Space and use the arrow keys. A drawing mists over in three or four minutes.
+- **Once you've pressed on the glass,** Enter and Space press no button until you next click one or
+  reach one by keyboard. They draw and breathe only if you've reached the glass by Tab.
 - **On a busy page** a stroke may show late, but follows the whole path of your mouse, pen or
   finger. That needs a browser that reports the moves between frames, which it does only on https or
   localhost. Elsewhere the stroke goes straight from each frame's place to the next.

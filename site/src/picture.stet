@@ -51,8 +51,11 @@ pub view Picture() {
   </div>
 }
 
-// On a Mac, a click with Control held is a right click.
 fn touch(event: PointerEvent) {
+  // The canvas doesn't take the focus, so a button would keep it, and Enter would press that again.
+  if document.active_element is some(focused) and focused.id != "picture" { focused.blur() }
+
+  // On a Mac, a click with Control held is a right click.
   if event.button == right_button or event.ctrl {
     car.puff(place_of(event))
   } else if event.button == main_button {
