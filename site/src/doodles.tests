@@ -151,6 +151,47 @@ test "a breath on one spot brings out a doodle only where it's clear of the line
   expect_only_fog(tab, on_hello[5..], top_left)
 }
 
+test "a right click that grazes HELLO leaves no scrap of it, and it can still move whole" {
+  set_time_limit(2m)
+  tab = open_with_heart()
+  right_click(tab, 130.0, 298.0)
+  draw(tab, [(118.0, 150.0), (118.0, 218.0)])
+  breathe(tab)
+  expect_hello_has_moved(tab)
+
+  // The foot of the E would be here, on both sides of the line's end.
+  expect_only_fog(
+    tab,
+    [107.0, 129.0].map(x => Probe { x, y: 220.0, is_level: true }),
+    Point(0.0, 0.0),
+  )
+}
+
+test "a right click on HELLO shows no letter, and Breathe then brings out all of it" {
+  set_time_limit(2m)
+  tab = open_with_heart()
+  right_click(tab, 60.0, 200.0)
+  expect_only_fog(tab, on_hello[..3], usual_hello)
+  is_in_the_way = each(true, false)
+  if is_in_the_way { draw(tab, [(230.0, 240.0)]) }
+  breathe(tab)
+  expect_whole(tab, on_hello, if is_in_the_way { top_left } else { usual_hello })
+  expect_only_fog(tab, on_hello, if is_in_the_way { usual_hello } else { top_left })
+}
+
+test "a right click brings out the cat only if it reaches all of it" {
+  set_time_limit(2m)
+  tab = open_with_heart()
+  x = each(531.0, 470.0)
+  right_click(tab, x, 250.0)
+  if x == 470.0 {
+    expect_only_fog(tab, on_cat, usual_cat)
+    breathe(tab)
+  }
+
+  expect_whole(tab, on_cat, usual_cat)
+}
+
 test "a doodle that has come out stays, even if it's then drawn over" {
   set_time_limit(2m)
   tab = open_with_heart()
