@@ -20,6 +20,9 @@ pub type Doodle {
 }
   claim every dab in @hidden { not @area.leaves_out(dab) }
 
+  // It comes out whole or not at all.
+  claim every method { @hidden.is_empty() or identical(self, old self) }
+
 pub fn Doodle.new(lines: [List<Point>]) -> Doodle {
   hidden = lines.flat_map(points => Stroke { radius: dab_radius, points }.path(1.5))
   usual = Rect.around(hidden, dab_radius)

@@ -194,6 +194,37 @@ test "whatever I draw, no doodle comes out across it, and each is whole or left 
   expect left_to_check.is_empty()
 }
 
+type Pixels = Int where 100 <= it <= 640
+type Reach = Int where 60 <= it <= 400
+
+// The points of a dab's rim that are furthest up, down, left, right, and from `center`.
+fn extremes(dab: Point, center: Point) -> List<Point> {
+  outward = (dab - center) / max(dab.distance_to(center), 1e-9)
+  [Point(0.0, -1.0), Point(0.0, 1.0), Point(-1.0, 0.0), Point(1.0, 0.0), outward].map(
+    direction => dab + direction * dab_radius
+  )
+}
+
+test "in any picture, a breath brings out just the doodles that are all within it and in view" (
+  is_wide: Bool,
+  pixels: (Pixels, Pixels),
+  place: (Share, Share),
+  reach: Reach,
+) {
+  var inside = opened(if is_wide { wide } else { tall })
+  frame = Frame.fitting(F64(pixels.0), F64(pixels.1))
+  center = spot(frame, place.0, place.1)
+  expected = inside.doodles
+    .filter(
+      doodle => doodle.hidden
+        .flat_map(dab => extremes(dab, center))
+        .all(point => frame.shows(point) and point.distance_to(center) <= F64(reach))
+    )
+    .flat_map(doodle => doodle.hidden)
+  inside.bring_out_doodles(Breath(center, F64(reach)), frame)
+  expect dabs(inside).size == expected.size and dabs(inside) == expected
+}
+
 test "when I'm in the way of both, they move to places of their own" {
   var inside = opened(wide)
   draw(edit inside, 0, Point(40.0, 320.0), Point(600.0, 320.0))
