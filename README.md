@@ -36,10 +36,13 @@ So today it stays, even once the mist has hidden it again.
   breathes on one spot, but a long press just draws a dot.
 - **Someone has been in this car before you,** and a breath brings out their two doodles, HELLO and
   a cat. Cleaned glass and a friend's message have none, and Undo returns them with their glass.
+  - **A doodle comes out only if one breath reaches all of it, and all of it is in the picture.**
+    Otherwise none of it shows, and it stays free to move. So HELLO, which is wider than a breath on
+    one spot, waits for Breathe.
   - You're in a doodle's way if the edge of a stroke of yours is within 10 cells of its rectangle as
     the breath begins. One that has misted over counts, but not one taken back, or any bead or drip.
   - Then it comes out somewhere else, or is left out whole if there's no room. Each breath decides
-    afresh, until one reaches some of the doodle in the picture.
+    afresh, until the doodle has come out.
   - **The new place is the first that fits,** reading the picture like a page, in rows 4 cells
     apart. HELLO chooses first. A place fits if it's more than 10 cells from your strokes, from the
     other doodle, and from rectangles around the heart, the mirror and both usual places. It also
@@ -49,8 +52,7 @@ So today it stays, even once the mist has hidden it again.
     stroke's round end or the car's frame, or one that overlaps a usual place. HELLO may also take
     the only room that the cat had.
   - **What has come out stays,** like any ghost, even if you then draw over it, or take back the
-    stroke that moved it. If a breath on one spot has shown only part of a doodle, the rest comes
-    out in that same place, but stays hidden for as long as you're in its way.
+    stroke that moved it. Any breath then shows the part that it covers.
 - **Take back** (Z or Ctrl+Z, with Command for Ctrl on a Mac) removes your latest stroke, and can be
   repeated until none of yours is left. The heart, the doodles and a friend's message aren't yours.
   - A stroke is all that one finger drew between pressing and letting go, and the latest is the one
@@ -148,18 +150,23 @@ A new method of `Inside` or `Pane` has to prove that it keeps the ghosts. A new 
 could still get round the rules on wipers and ghosts, by putting back a copy of an earlier inside or
 calling `first_windshield`. So give it a claim like those on its neighbors.
 
-**A doodle never comes out across your drawing.** Today that holds only for what you drew before a
-breath first reached it. The part that a breath has reached stays, even if too little showed for you
-to notice. If you draw there afterward, the next breath shows it across your drawing.
+**A doodle comes out whole or not at all.**
 
-- Proved: a doodle is made of dabs of oil, and a breath leaves a dab only if its middle is more than
-  10 cells from every touch of yours in the history, give or take a hundredth.
-- Proved: a doodle moves only if something is in its way and no breath has reached it yet, and only
-  to a place that's clear of all that it's told to avoid. With nothing in its way, a breath brings
-  out just the dabs that it reaches, unmoved. One that reaches none leaves it free to move.
+- Proved: a breath leaves either all of a doodle's dabs of oil on the glass, or none, and then the
+  doodle is just as it was. It leaves them only if it reaches every one, and always does then if
+  nothing is in the way.
+- Only tested: that "reaches" means that the dab is within the breath and in the picture, out to its
+  rim, and that the breath then makes the oil show.
+
+**A doodle never comes out across your drawing.** That's about what you drew before it came out.
+
+- Proved: a breath leaves a dab only if its middle is more than 10 cells from every touch of yours
+  in the history, give or take a hundredth.
+- Proved: a doodle moves only if something is in its way and it hasn't come out yet, and only to a
+  place that's clear of all that it's told to avoid.
 - Checked by the compiler: only the page's opening hides doodles, and only a breath brings one out.
 - Only tested: that the dabs' rims keep their distance too, that your touches are marked as yours,
-  that nothing else counts as in the way, and what a breath reaches.
+  and that nothing else counts as in the way.
 - Only tested: that room is found when there is some, that it's clear of the heart, the other
   doodle, the mirror and the car's frame, that a doodle keeps its shape and its look, and that Undo
   returns the hidden doodles.

@@ -1,5 +1,5 @@
 // One of the earlier passenger's drawings. None of its oil is on the glass until a breath reaches
-// it, so until then it can make way for the visitor, and no ghost ever has to be erased.
+// all of it, so until then it can make way for the visitor, and no ghost has to be erased.
 import ./breath { Breath }
 import ./finger { Tip }
 import ./frame { Frame }
@@ -12,11 +12,10 @@ pub const dab_radius = Tip.little_finger.radius
 
 pub type Doodle {
   pub readonly usual: Rect,
-  // This is its usual rectangle, unless it has begun to come out somewhere else.
+  // This is its usual rectangle, unless it has come out somewhere else.
   pub readonly area: Rect,
-  // The dabs of oil that no breath has brought out yet.
+  // Its dabs of oil, until it comes out.
   pub readonly hidden: List<Point>,
-  pub readonly has_shown: Bool = false,
 }
   claim every dab in @hidden { not @area.leaves_out(dab) }
 
@@ -45,21 +44,23 @@ pub fn Doodle.come_out(
   claim if result.is_empty() {
     identical(self, old self)
   } else {
-    @has_shown and every obstacle in drawing { obstacle.is_clear_of(@area) }
+    @hidden.is_empty() and every obstacle in drawing { obstacle.is_clear_of(@area) }
   }
 
-  // It moves only if it has to, only before it has shown, and only to a place that fits.
+  // It moves only if it has to, only before it has come out, and only to a place that fits.
   claim identical(@area, old @area)
-    or (is_in_the_way and not old @has_shown and room.fits(@area, drawing + reserved, frame))
+    or (is_in_the_way and old @hidden.size > 0 and room.fits(@area, drawing + reserved, frame))
 
-  // No dab is lost, and with nothing in the way, a breath brings out just those that it reaches.
+  // No dab is lost, and the breath reaches every one. With nothing in the way, that's all it takes.
   claim result.size + @hidden.size == old @hidden.size
-  claim is_in_the_way or identical(result, (old @hidden).filter(dab => reaches(breath, dab, frame)))
+  claim every dab in result { reaches(breath, dab, frame) }
+  claim if not is_in_the_way and every dab in old @hidden { reaches(breath, dab, frame) } {
+    identical(result, old @hidden)
+  }
 
+  if @hidden.is_empty() { return [] }
   var area = @area, dabs = @hidden
   if not drawing.all(obstacle => obstacle.is_clear_of(area)) {
-    // What has shown is a ghost, and ghosts last, so the rest has to wait where it is.
-    if @has_shown { return [] }
     step = room.find(area, drawing + reserved, frame) else return []
     prove every dab in dabs { not area.shifted(step).leaves_out(dab + step) } by {
       shifting_keeps_inside(area, dab, step)
@@ -68,14 +69,15 @@ pub fn Doodle.come_out(
     (area, dabs) = (area.shifted(step), dabs.map(dab => dab + step))
   }
 
-  shown = dabs.filter(dab => reaches(breath, dab, frame))
-  if shown.is_empty() { return [] }
-  (@area, @has_shown) = (area, true)
-  @hidden = dabs.filter(dab => not reaches(breath, dab, frame))
-  shown
+  if not dabs.all(dab => reaches(breath, dab, frame)) { return [] }
+  (@area, @hidden) = (area, [])
+  dabs
 }
 
-// What the window hides isn't seen, so it's left free to move.
+// Whether all of a dab, out to its rim, is both under the breath and in the picture.
 fn reaches(breath: Breath, dab: Point, frame: Frame) -> Bool {
-  frame.shows(dab) and dab.distance_to(breath.center) < breath.reach
+  corner = Point(dab_radius, dab_radius)
+  frame.shows(dab - corner)
+    and frame.shows(dab + corner)
+    and dab.distance_to(breath.center) + dab_radius <= breath.reach
 }

@@ -74,29 +74,32 @@ test "a breath on the usual place shows nothing if I'm in the way, and settles n
   expect dabs(inside) == usual_dabs(wide)
 }
 
-test "a breath on the new place brings out what it reaches, and the rest follows it there" {
+test "a breath on part of the new place shows nothing, and settles nothing" {
   var inside = opened(wide)
   cross_hello(edit inside)
   inside.bring_out_doodles(Breath(Point(40.0, 150.0), 80.0), wide)
-  expect 100 < dabs(inside).size < 300
+  expect dabs(inside).is_empty()
   inside.take_back(0)
   inside.bring_out_doodles(whole_breath, wide)
-  expect dabs(inside).size == usual_dabs(wide).size
-  expect sides(Rect.around(dabs(inside).filter(dab => dab.x < 400.0), 4.0))
-    == [38.0, 118.0, 226.0, 187.0]
+  expect dabs(inside) == usual_dabs(wide)
 }
 
-test "what has shown stays when it's drawn over, and what hasn't waits until I'm out of its way" {
+test "a breath on all of the new place brings a doodle out there, and then it stays" {
   var inside = opened(wide)
-  inside.bring_out_doodles(Breath(Point(40.0, 300.0), 80.0), wide)
-  first_letters = dabs(inside)
-  cross_hello(edit inside)
-  inside.bring_out_doodles(whole_breath, wide)
-  expect first_letters.size > 100 and dabs(inside).filter(dab => dab.x < 400.0) == first_letters
+  draw(edit inside, 0, Point(500.0, 350.0), Point(560.0, 350.0))
+  inside.bring_out_doodles(Breath(Point(104.0, 165.0), 80.0), wide)
+  cat = dabs(inside)
+  expect cat.size == opened(wide).doodles[1].hidden.size
+  expect sides(Rect.around(cat, 4.0)) == [38.0, 118.0, 170.0, 212.0]
 
   inside.take_back(0)
   inside.bring_out_doodles(whole_breath, wide)
-  expect Set.of(dabs(inside).map(dab => "{dab}")) == Set.of(usual_dabs(wide).map(dab => "{dab}"))
+  expect dabs(inside) == cat + opened(wide).doodles[0].hidden
+}
+
+test "what has come out stays when it's drawn over" {
+  var inside = opened(wide)
+  inside.bring_out_doodles(whole_breath, wide)
   cross_hello(edit inside)
   before = copy inside
   inside.bring_out_doodles(whole_breath, wide)
@@ -184,7 +187,7 @@ test "whatever I draw, no doodle comes out across it, and each is whole or left 
     for j, dab in before[i].hidden { expect left_to_check[j].distance_to(dab + step) < 1e-9 }
     left_to_check.remove_range(0, before[i].hidden.size)
     if step.length() == 0.0 { continue }
-    expect not before[i].has_shown and room.within_car_frame(frame).holds(doodle.area)
+    expect before[i].hidden != [] and room.within_car_frame(frame).holds(doodle.area)
     expect clearance(strokes, doodle.area) > 8.4 and clearance(doodles.heart(), doodle.area) >= 10.0
     for other in [doodle.usual, inside.doodles[1 - i].area, room.around_mirror(frame)] {
       expect other.distance_to(doodle.area) >= 10.0

@@ -140,12 +140,20 @@ test "an earlier breath on a spot that showed no doodle doesn't stop HELLO from 
   expect_hello_has_moved(tab)
 }
 
-test "a breath on one spot brings out a doodle only where it's clear of the line" {
-  set_time_limit(2m)
+test "a breath on one spot shows part of HELLO only once it has come out, clear of the line" {
+  set_time_limit(5m)
   tab = open_with_heart()
   cross_hello(tab)
   right_click(tab, 70.0, 180.0)
   expect_only_fog(tab, on_hello[..2], usual_hello)
+  right_click(tab, 70.0, 50.0)
+  expect_only_fog(tab, on_hello, top_left)
+  breathe(tab)
+
+  // The mist hides it again, and the wait is quicker in a small window.
+  tab.resize(240, 240)
+  wait(1m)
+  resize_picture(tab, 640, 440)
   right_click(tab, 70.0, 50.0)
   expect_whole(tab, on_hello[..2], top_left)
   expect_only_fog(tab, on_hello[5..], top_left)

@@ -115,7 +115,9 @@ pub fn Inside.hide_doodles(edit self, frame: Frame) {
   @doodles = doodles.left_behind(frame)
 }
 
-// Leaves the oil of as much of the doodles as a breath is going to reach.
+spec fn Inside.hidden_dabs(self) -> Int { @doodles.sum(doodle => doodle.hidden.size) }
+
+// Leaves the oil of each doodle that a breath is going to reach all of.
 pub fn Inside.bring_out_doodles(edit self, breath: Breath, frame: Frame) {
   spec earlier = (old @glass.history).marks()
 
@@ -128,6 +130,8 @@ pub fn Inside.bring_out_doodles(edit self, breath: Breath, frame: Frame) {
     }
   }
 
+  // Every dab that stops being hidden goes on the glass.
+  claim Glass.leave_doodle.calls.size == old @hidden_dabs() - @hidden_dabs()
   claim identical(@glass.beads, old @glass.beads) and identical(@fingers, old @fingers)
 
   if @doodles.all(doodle => doodle.hidden.is_empty()) { return }
