@@ -91,6 +91,33 @@ def any_drawing_is_as_on_an_idle_page(tab, pointer, fingers, seed):
         assert lines[page] == lines["idle"], (pointer, seed, lines)
 
 
+def press_undo_twice(tab, pointer, gap):
+    """The page hears both presses at once. Returns the first point of each stroke afterward."""
+    for place in [(100, 50), (200, 50)]:
+        start_afresh(tab)
+        tab.draw([place])
+        tab.catch_up()
+
+    # The newest Undo slides in, and leaves another in its place when it's pressed.
+    tab.wait_until("document.getAnimations().length == 0")
+    place = tab.evaluate("""{
+      const box = document.querySelector('[aria-keyshortcuts=F8]').getBoundingClientRect();
+      [box.x + box.width / 2, box.y + box.height / 2];
+    }""")
+    tab.keep_busy(1.5)
+    tab.draw([place], pointer)
+    time.sleep(gap)
+    tab.draw([place], pointer)
+    tab.catch_up()
+    return [stroke[0] for stroke in strokes_of(tab.link())]
+
+
+def presses_on_undo_are_timed_by_the_hand(tab):
+    assert press_undo_twice(tab, "mouse", gap=0.05) == [(100, 50)]
+    assert press_undo_twice(tab, "touch", gap=0.05) == [(100, 50)]
+    assert press_undo_twice(tab, "mouse", gap=0.8) == [(200, 50)]
+
+
 def a_browser_that_keeps_no_moves_still_draws(tab):
     tab.evaluate("delete PointerEvent.prototype.getCoalescedEvents")
     start_afresh(tab)
@@ -100,6 +127,7 @@ def a_browser_that_keeps_no_moves_still_draws(tab):
 
 
 with open_car() as tab:
+    presses_on_undo_are_timed_by_the_hand(tab)
     hands = [("mouse", 1), ("pen", 1), ("touch", 1), ("touch", 3)]
     for seed, (pointer, fingers) in enumerate(hands):
         any_drawing_is_as_on_an_idle_page(tab, pointer, fingers, seed)

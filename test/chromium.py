@@ -157,14 +157,15 @@ class Tab:
     def point(self, pointer, step, place, finger=0):
         """`pointer` is mouse, pen or touch, and `step` is down, move or up. It doesn't wait."""
         x, y = place
+        send = functools.partial(self.send, timestamp=time.time())
         if pointer == "touch":
             kind = {"down": "touchStart", "move": "touchMove", "up": "touchEnd"}[step]
             touch = {"x": x, "y": y, "id": finger}
-            self.send("Input.dispatchTouchEvent", type=kind, touchPoints=[touch])
+            send("Input.dispatchTouchEvent", type=kind, touchPoints=[touch])
         else:
             kind = {"down": "mousePressed", "move": "mouseMoved", "up": "mouseReleased"}[step]
-            self.send("Input.dispatchMouseEvent", type=kind, x=x, y=y, pointerType=pointer,
-                      button="left", buttons=int(step != "up"), clickCount=int(step != "move"))
+            send("Input.dispatchMouseEvent", type=kind, x=x, y=y, pointerType=pointer,
+                 button="left", buttons=int(step != "up"), clickCount=int(step != "move"))
 
     def draw(self, places, pointer="mouse", seconds=0):
         """Draws as a hand does, without waiting for the page."""
