@@ -73,6 +73,8 @@ So today it stays, even once the mist has hidden it again.
 - **Undo** is offered for six seconds whenever a drawing is replaced, whether by Clean, by opening a
   link in the same tab, or by Undo itself. F8 takes the keyboard to it. The glass returns with all
   that could be taken back or put back on it, even if every stroke had been taken back.
+  - A double click or double tap counts as one. Any press within half a second and 10 pixels of a
+    press on Undo does nothing, whether it lands on the glass or on another notice.
 - **Send** (L) copies a link to all that you've drawn since cleaning and haven't taken back, even
   what has misted over. Whoever opens it sees only fog until they breathe. The drawing is in the
   link itself, unencrypted. Anything after `#` that isn't a whole link, with its count of points,
@@ -257,7 +259,7 @@ and taking a stroke off it | | doodle, room | When and where a doodle comes out 
 windshield | The outside, and the claims that keep the two apart | | street, traffic, doodles,
 voices | What there is to see and hear | | stroke, sketch, message, drawing | Drawings as lines, as
 links, and kept for Put back and Undo | | point, rect, frame, noise | Geometry, and numbers that
-look random | | car, commands, undo, keyboard, opening, audio | The page's state, and what changes
+look random | | car, commands, undo, double_press, keyboard, opening, audio | The page's state, and what changes
 it | | app, picture, dashboard, help | The views, and in app the claims about every handler | |
 paint/ | The painting of the canvas |
 

@@ -1,3 +1,4 @@
+import browser
 import router
 import widgets/shortcuts
 import widgets/toasts
@@ -6,6 +7,7 @@ import widgets/tooltips
 import ./car
 import ./commands
 import ./dashboard { Dashboard }
+import ./double_press
 import ./drawing { Drawing }
 import ./erasing
 import ./finger { Finger }
@@ -72,6 +74,8 @@ view Page() {
 
   <main
     class="dark"
+    on.mount={double_press.guard(element)}
+    on.pointerdown={double_press.hear(event)}
     on.keydown={
       if not event.repeat and @listener.press(event, commands.keyed) is some(command) {
         commands.run(command)

@@ -38,7 +38,7 @@ test "what was drawn between Clean and Undo can be brought back too" {
   draw(tab, [(100.0, 90.0), (180.0, 90.0)])
   for is_first_back in [true, false, true] {
     tab.click("Undo")
-    wait(200ms)
+    wait(600ms)
     expect [50.0, 90.0].map(y => is_clear(tab, 140.0, y)) == [is_first_back, not is_first_back]
   }
 }

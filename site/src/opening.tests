@@ -48,7 +48,7 @@ test "a link that's opened over a drawing offers Undo, and so does going forward
     wait(200ms)
     expect not is_clear(tab, 140.0, 50.0)
     tab.click("Undo")
-    wait(200ms)
+    wait(600ms)
     expect is_clear(tab, 140.0, 50.0) and tab.count(css(".hint p")) == 0
     tab.click("Dismiss")
     tab.back()

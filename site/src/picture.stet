@@ -2,6 +2,7 @@
 import browser
 
 import ./car
+import ./double_press
 import ./frame { Frame }
 import ./inside { ticks_per_second }
 import ./keyboard
@@ -52,6 +53,8 @@ pub view Picture() {
 }
 
 fn touch(event: PointerEvent) {
+  if double_press.is_second(event) { return }
+
   // The canvas doesn't take the focus, so a button would keep it, and Enter would press that again.
   if document.active_element is some(focused) and focused.id != "picture" { focused.blur() }
 
