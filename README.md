@@ -12,12 +12,6 @@ run down your picture.
 
 It's written in Stet, whose pages are experimental. It has been tried only in Chromium.
 
-## An open question
-
-Should a doodle that has already shown move, if you then draw over it and breathe again? "A doodle
-never comes out across my drawing" suggests so, but moving it would erase a ghost, and ghosts last.
-So today it stays, even once the mist has hidden it again.
-
 ## Using it
 
 - **Draw** with a mouse, or with several fingers at once, in three widths (F). By keyboard, Tab to
@@ -31,9 +25,11 @@ So today it stays, even once the mist has hidden it again.
   leaves its water there. If it comes back while still held, it goes on from where it comes in. The
   picture is the canvas's whole rectangle, so a line behind the mirror or the car's frame still
   counts, and a friend may see it. What resizing hides later stays on the glass and in the link.
+  Resizing in mid stroke can add a straight piece to the stroke.
 - **Breathe** (B) fogs the glass, and shows the ghost of all that was drawn there. Only a finger
   leaves a ghost, so a drawing comes back without its drips. A right click, or Enter on the glass,
-  breathes on one spot, but a long press just draws a dot.
+  breathes on one spot, but a long press just draws a dot. A wide stroke over a ghost hides it until
+  that stroke is taken back, as on a real window.
 - **Someone has been in this car before you,** and a breath brings out their two doodles, HELLO and
   a cat. Cleaned glass and a friend's message have none, and Undo returns them with their glass.
   - **A doodle comes out only if one breath reaches all of it, and all of it is in the picture.**
@@ -41,8 +37,8 @@ So today it stays, even once the mist has hidden it again.
     one spot, waits for Breathe.
   - You're in a doodle's way if the edge of a stroke of yours is within 10 cells of its rectangle as
     the breath begins. One that has misted over counts, but not one taken back, or any bead or drip.
-  - Then it comes out somewhere else, or is left out whole if there's no room. Each breath decides
-    afresh, until the doodle has come out.
+  - Then it comes out somewhere else. A doodle with no room is left out, on a laptop too. Each
+    breath decides afresh, until the doodle has come out.
   - **The new place is the first that fits,** reading the picture like a page, in rows 4 cells
     apart. HELLO chooses first. A place fits if it's more than 10 cells from your strokes, from the
     other doodle, and from rectangles around the heart, the mirror and both usual places. It also
@@ -51,8 +47,9 @@ So today it stays, even once the mist has hidden it again.
   - **So it can miss a tight fit:** a gap with under 4 cells to spare, one by the heart's point, a
     stroke's round end or the car's frame, or one that overlaps a usual place. HELLO may also take
     the only room that the cat had.
-  - **What has come out stays,** like any ghost, even if you then draw over it, or take back the
-    stroke that moved it. Any breath then shows the part that it covers.
+  - **A doodle that has come out stays,** even if it mists over and you draw there, since ghosts
+    last. Nor does it go back if you take back the stroke that moved it. Any breath then shows the
+    part that it covers.
 - **Take back** (Z or Ctrl+Z, with Command for Ctrl on a Mac) removes your latest stroke, and can be
   repeated until none of yours is left. The heart, the doodles and a friend's message aren't yours.
   - A stroke is all that one finger drew between pressing and letting go, and the latest is the one
@@ -64,6 +61,7 @@ So today it stays, even once the mist has hidden it again.
   - A drip that has run clear stays, with its track from where it left the stroke. A track that the
     stroke crossed stays whole, and so does one that later ran straight across it. Where a drip ran
     along the stroke, that part of its track fogs over too, or it would show where the stroke was.
+  - Taking back a huge stroke after many breaths can take seconds.
 - **Put back** (Y or Ctrl+Shift+Z) draws the last stroke that you took back afresh, in its own place
   and width, even where resizing has hidden it. Drawing a new stroke forgets all that could be put
   back. Breathing, the wipers, resizing and Send forget nothing.
@@ -78,7 +76,8 @@ So today it stays, even once the mist has hidden it again.
 - **Send** (L) copies a link to all that you've drawn since cleaning and haven't taken back, even
   what has misted over. Whoever opens it sees only fog until they breathe. The drawing is in the
   link itself, unencrypted. Anything after `#` that isn't a whole link, with its count of points,
-  gives a warning and leaves the glass alone.
+  gives a warning and leaves the glass alone. Going again to the link that's already in the address
+  bar does nothing, but a reload opens it.
 - **Photo** (P) saves a PNG, and **Sound** (S) plays the rain, the wipers and your breath.
 
 If the browser resets its graphics, the picture is painted afresh as soon as they're back, with all
@@ -136,11 +135,12 @@ what has touched it. The glass is 640 *cells* across, and time passes in *ticks*
 - Only tested: which key does what, and reading the clock. One test draws the same picture with and
   without the wipers, and compares its pixels.
 
-**Ghosts last,** until their stroke is taken back, or Clean, Undo or a link replaces the glass.
+**Ghosts last,** until their stroke is taken back, or Clean, Undo or a link replaces the glass. One
+that's under a wider stroke is still there, but can't be told from that stroke's own.
 
-- Proved: no finger, drip, breath or passing of time erases a ghost, though time fades fresh oil to
-  a set level. Nor does resizing the window, choosing a fingertip or Put back. Where the oil is at
-  that level or above, breath never thickens the mist past 190, out of 255.
+- Proved: no finger, drip, breath or passing of time removes a ghost's oil, though time fades fresh
+  oil to a set level. Nor does resizing the window, choosing a fingertip or Put back. Where the oil
+  is at that level or above, breath never thickens the mist past 190, out of 255.
 - Proved: replacing the glass hands back every stroke and ghost that was on it, and every stroke
   that could be put back. The compiler checks that they're passed on to Undo. That the button then
   appears and works is only tested.
@@ -154,11 +154,11 @@ calling `first_windshield`. So give it a claim like those on its neighbors.
 
 **A doodle comes out whole or not at all.**
 
-- Proved: a breath leaves either all of a doodle's dabs of oil on the glass, or none, and then the
-  doodle is just as it was. It leaves them only if it reaches every one, and always does then if
-  nothing is in the way.
-- Only tested: that "reaches" means that the dab is within the breath and in the picture, out to its
-  rim, and that the breath then makes the oil show.
+- Proved: a doodle gives up either all of its dabs of oil to a breath, or none, and then it's just
+  as it was. It gives them up only if the breath reaches every one, and always does then if nothing
+  is in the way. Just as many dabs go on the glass as were given up.
+- Only tested: that each breath is put to each doodle, that "reaches" means within the breath and in
+  the picture, out to the dab's rim, and that the breath then makes the oil show.
 
 **A doodle never comes out across your drawing.** That's about what you drew before it came out.
 
@@ -237,6 +237,9 @@ The opening heart is drawn whole in any window, and is never in a link.
   whether it's idle, blocked or slowed four times. Fingers that come back into the picture within
   one frame may be listed in either order.
 
+While the page is blocked, Chromium can deliver a tap on a button after a stroke that a finger drew
+later. That stroke is whole, but Clean or Take back then acts on it. Undo or Put back returns it.
+
 **An address that isn't a whole message never changes what's on the glass.**
 
 - Proved: unless the text after `#` begins with a count and has just that many points, it's refused,
@@ -251,17 +254,20 @@ nobody has listened to it.
 
 ## The code
 
-It's all in site/src.
+It's all in site/src. The scripts in test/ try the built page when it's busy or loses its graphics.
 
-| Files | What they hold | |-|-| | bead, beads, pane, running, glass, finger, breath, inside | The
-rules for the inside of the glass | | history, erasing, stencil, strip | What has touched the glass,
-and taking a stroke off it | | doodle, room | When and where a doodle comes out | | wipers, outside,
-windshield | The outside, and the claims that keep the two apart | | street, traffic, doodles,
-voices | What there is to see and hear | | stroke, sketch, message, drawing | Drawings as lines, as
-links, and kept for Put back and Undo | | point, rect, frame, noise | Geometry, and numbers that
-look random | | car, commands, undo, double_press, keyboard, opening, audio | The page's state, and what changes
-it | | app, picture, dashboard, help | The views, and in app the claims about every handler | |
-paint/ | The painting of the canvas |
+| Files | What they hold |
+|-|-|
+| bead, beads, pane, running, glass, finger, breath, inside | The rules for the inside of the glass |
+| history, erasing, stencil, strip | What has touched the glass, and taking a stroke off it |
+| doodle, room | When and where a doodle comes out |
+| wipers, outside, windshield | The outside, and the claims that keep the two apart |
+| street, traffic, doodles, voices | What there is to see and hear |
+| stroke, sketch, message, drawing | Drawings as lines, as links, and kept for Put back and Undo |
+| point, rect, frame, noise | Geometry, and numbers that look random |
+| car, commands, undo, double_press, keyboard, opening, audio | The page's state, and what changes it |
+| app, picture, dashboard, help | The views, and in app the claims about every handler |
+| paint/ | The painting of the canvas |
 
 The page uses Stet's look, icons, dialog, toasts, tooltips and shortcuts. It leaves out
 extra/gestures, which joins fingers into one pan or pinch, since here each draws its own line. It
