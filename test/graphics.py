@@ -56,7 +56,8 @@ def crash_the_gpu(tab):
 
 
 def the_picture_comes_back_after_each_crash(tab):
-    on_the_line = [(950, 525), (1000, 550), (1090, 595)]
+    # No headlights pass behind this end of it.
+    on_the_line = [(1040, 570), (1060, 580), (1080, 590)]
     tab.draw([(200, 200), (300, 450), (400, 200)])
     for _ in range(2):
         expect_unchanged = stop_the_clock(tab, 1280, 700)
