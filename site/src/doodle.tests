@@ -1,6 +1,7 @@
 import ./doodles
 import ./frame { glass_side }
 import ./inside { Inside }
+import ./inside_helpers { draw, run_for }
 
 const wide = Frame.fitting(640.0, 440.0)
 const tall = Frame.fitting(440.0, 640.0)
@@ -10,12 +11,6 @@ fn opened(frame: Frame) -> Inside {
   var inside = Inside(glass_side)
   inside.hide_doodles(frame)
   inside
-}
-
-fn draw(edit inside: Inside, stroke: Int?, from: Point, to: Point, tip: Tip = :finger) {
-  inside.press(1, tip, from, stroke: stroke)
-  inside.drag(1, to)
-  inside.lift(1)
 }
 
 fn cross_hello(edit inside: Inside) {
@@ -45,7 +40,7 @@ test "the page's own finger, its beads and their tracks are in no doodle's way" 
   var inside = opened(wide)
   draw(edit inside, none, Point(40.0, 300.0), Point(220.0, 300.0))
   draw(edit inside, 0, Point(40.0, 240.0), Point(220.0, 240.0))
-  for _ in 0..120 { inside.tick() }
+  run_for(edit inside, 120)
   expect inside.glass.history.marks()
     .any(mark => mark.cause is :drip(_, _) and mark.center.y > 270.0)
   inside.bring_out_doodles(whole_breath, wide)

@@ -1,3 +1,5 @@
+import ./inside_helpers { heaviest, mist_at }
+
 fn drawn(points: [Point], tip: Tip = :finger) -> Glass {
   var glass = Glass(200)
   var finger = Finger.press(edit glass, tip, points[0])
@@ -6,14 +8,12 @@ fn drawn(points: [Point], tip: Tip = :finger) -> Glass {
   glass
 }
 
-fn mist_at(glass: Glass, x: F64, y: F64) -> u8 { glass.pane.mist[glass.pane.cell_at(Point(x, y))] }
-
 test "one quick move clears an unbroken line, as wide as the tip" {
   (tip, half_width) = each((Tip.little_finger, 4.0), (Tip.finger, 8.0), (Tip.palm, 26.0))
   glass = drawn([Point(30.0, 100.0), Point(170.0, 100.0)], tip: tip)
   for x in 30..170 {
-    expect mist_at(glass, F64(x), 100.0 + half_width - 2.0) == 0
-    expect mist_at(glass, F64(x), 100.0 + half_width + 1.0) == 160
+    expect mist_at(glass.pane, Point(F64(x), 100.0 + half_width - 2.0)) == 0
+    expect mist_at(glass.pane, Point(F64(x), 100.0 + half_width + 1.0)) == 160
   }
 }
 
@@ -50,8 +50,7 @@ test "a level stroke leaves beads on both edges, with most of the water on the l
 
 test "the water of a V gathers at its point, and drips from there" {
   var glass = drawn([Point(60.0, 20.0), Point(100.0, 100.0), Point(115.0, 70.0)])
-  heaviest = glass.beads.all.max_by(bead => bead.water) else panic("there are no beads")
-  expect heaviest.at.distance_to(Point(100.0, 108.0)) < 2.0
+  expect heaviest(glass).at.distance_to(Point(100.0, 108.0)) < 2.0
   for _ in 0..600 { _ = glass.run_beads() }
   expect glass.pane.mist[140 * 200 + 85..140 * 200 + 115].has(0)
 }
@@ -66,6 +65,9 @@ test "a finger sweeps up a bead that's in its way" {
 
 test "a hand that creeps along, half a cell at a time, still draws and leaves heavy beads" {
   glass = drawn(List.filled_by(300, i => Point(20.0 + F64(i) / 2.0, 50.0 + F64(i / 3) / 2.0)))
-  for x in 20..168 { expect mist_at(glass, F64(x), 50.0 + F64(x - 20) / 3.0) == 0 }
+  for x in 20..168 {
+    expect mist_at(glass.pane, Point(F64(x), 50.0 + F64(x - 20) / 3.0)) == 0
+  }
+
   expect glass.beads.all.count(bead => bead.water > 60_000) >= 2
 }

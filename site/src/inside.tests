@@ -1,10 +1,4 @@
-fn pass(edit inside: Inside, seconds: Int) {
-  for _ in 0..seconds * ticks_per_second { inside.tick() }
-}
-
-fn mist_at(inside: Inside, x: F64, y: F64) -> u8 {
-  inside.glass.pane.mist[inside.glass.pane.cell_at(Point(x, y))]
-}
+import ./inside_helpers { draw, heaviest, mist_at, run_for }
 
 test "two fingers at once each draw their own line" {
   var inside = Inside(100)
@@ -15,15 +9,15 @@ test "two fingers at once each draw their own line" {
   inside.lift(1)
   inside.drag(1, Point(80.0, 20.0))
   inside.drag(2, Point(80.0, 80.0))
-  expect [20.0, 50.0, 80.0].map(y => mist_at(inside, 35.0, y)) == [0, 160, 0]
-  expect [20.0, 50.0, 80.0].map(y => mist_at(inside, 75.0, y)) == [160, 160, 0]
+  expect [20.0, 50.0, 80.0].map(y => mist_at(inside.glass.pane, Point(35.0, y))) == [0, 160, 0]
+  expect [20.0, 50.0, 80.0].map(y => mist_at(inside.glass.pane, Point(75.0, y))) == [160, 160, 0]
 }
 
 test "a finger that's pressed twice leaves the first mark's water, and no line between" {
   var inside = Inside(100)
   inside.press(1, :finger, Point(20.0, 20.0))
   inside.press(1, :finger, Point(80.0, 20.0))
-  expect mist_at(inside, 50.0, 20.0) == 160 and inside.glass.beads.all.size == 1
+  expect mist_at(inside.glass.pane, Point(50.0, 20.0)) == 160 and inside.glass.beads.all.size == 1
 }
 
 test "a finger that slips off any edge of the glass leaves all that it was pushing there" {
@@ -44,14 +38,15 @@ test "a drawing lasts for a minute, is gone in four, and comes back with a breat
   var inside = Inside(60)
   inside.press(1, :finger, Point(20.0, 20.0))
   inside.lift(1)
-  pass(edit inside, 60)
-  expect mist_at(inside, 20.0, 20.0) == 45
-  pass(edit inside, 180)
+  run_for(edit inside, 60 * ticks_per_second)
+  expect mist_at(inside.glass.pane, Point(20.0, 20.0)) == 45
+  run_for(edit inside, 180 * ticks_per_second)
   expect inside.glass.pane.mist.all(mist => mist == 160)
 
   inside.breathe(Point(30.0, 30.0), 80.0)
-  pass(edit inside, 2)
-  expect mist_at(inside, 20.0, 20.0) < 170 and mist_at(inside, 40.0, 20.0) > 240
+  run_for(edit inside, 2 * ticks_per_second)
+  expect mist_at(inside.glass.pane, Point(20.0, 20.0)) < 170
+    and mist_at(inside.glass.pane, Point(40.0, 20.0)) > 240
   expect inside.breaths.is_empty()
 }
 
@@ -59,15 +54,18 @@ test "a ghost comes back whole where a drip has run across it" {
   var inside = Inside(60)
   inside.leave_ghosts([Stroke { radius: 4.0, points: [Point(0.0, 30.0), Point(60.0, 30.0)] }])
   inside.glass.beads.add(Bead { at: Point(30.0, 10.0), water: 150_000 })
-  pass(edit inside, 5)
+  run_for(edit inside, 5 * ticks_per_second)
   row = List.filled_by(60, x => F64(x))
 
   // In five seconds, a track gets back four units of mist at most.
-  expect row.any(x => mist_at(inside, x, 30.0) <= 4)
+  expect row.any(x => mist_at(inside.glass.pane, Point(x, 30.0)) <= 4)
 
   inside.breathe(Point(30.0, 30.0), 80.0)
-  pass(edit inside, 2)
-  expect row.all(x => mist_at(inside, x, 30.0) <= 160 and mist_at(inside, x, 20.0) > 240)
+  run_for(edit inside, 2 * ticks_per_second)
+  expect row.all(
+    x => mist_at(inside.glass.pane, Point(x, 30.0)) <= 160
+      and mist_at(inside.glass.pane, Point(x, 20.0)) > 240
+  )
 }
 
 test "a breath feeds each held bead once where it is, while another runs and all of them dry" {
@@ -77,7 +75,7 @@ test "a breath feeds each held bead once where it is, while another runs and all
   inside.glass.beads.add(Bead { at: large, water: 20_012 })
   inside.glass.beads.add(Bead { at: Point(80.0, 20.0), water: 150_000 })
   inside.breathe(Point(25.0, 20.0), 30.0)
-  pass(edit inside, 2)
+  run_for(edit inside, 2 * ticks_per_second)
 
   // They each lose 12 once before the breath reaches them, and seven times after.
   beads = inside.glass.beads.all
@@ -92,7 +90,7 @@ test "breath fattens a bead until it runs, and leaves alone one that's out of it
   for at in [near, far] { inside.glass.beads.add(Bead { at, water: 40_000 }) }
   for _ in 0..4 {
     inside.breathe(near, 30.0)
-    pass(edit inside, 2)
+    run_for(edit inside, 2 * ticks_per_second)
   }
 
   places = inside.glass.beads.all.map(bead => bead.at)
@@ -108,10 +106,6 @@ test "the same breath spreads only three times at once, which leaves room for an
   expect inside.breaths.size == 5
 }
 
-fn heaviest(inside: Inside) -> Bead {
-  inside.glass.beads.all.max_by(bead => bead.water) else panic("there are no beads")
-}
-
 test "on fresh glass, a heavier drip runs faster, up to 1.3 cells a tick" {
   start = Point(320.0, 20.0)
   (water, cells) =
@@ -119,7 +113,7 @@ test "on fresh glass, a heavier drip runs faster, up to 1.3 cells a tick" {
   var inside = Inside(640)
   inside.glass.beads.add(Bead { at: start, water })
   inside.tick()
-  expect start.distance_to(heaviest(inside).at).to_fixed(2) == cells
+  expect start.distance_to(heaviest(inside.glass).at).to_fixed(2) == cells
 }
 
 // A feeding adds a quarter in one tick. The mist and droplets that the drip gathers add far less.
@@ -128,9 +122,9 @@ test "a drip that keeps pace with the edge of a breath isn't fed again and again
   inside.glass.beads.add(Bead { at: Point(80.0, 20.0), water: 180_000 })
   inside.breathe(Point(80.0, 12.0), 80.0)
   while not inside.breaths.is_empty() {
-    before = heaviest(inside).water
+    before = heaviest(inside.glass).water
     inside.tick()
-    expect heaviest(inside).water < before + before / 10
+    expect heaviest(inside.glass).water < before + before / 10
   }
 }
 
@@ -140,11 +134,11 @@ test "a drip can be chased down the whole glass with right clicks" {
   for to in [Point(300.0, 90.0), Point(315.0, 60.0)] { inside.drag(1, to) }
   inside.lift(1)
   for _ in 0..21 {
-    inside.breathe(heaviest(inside).at.below(-4.0), 80.0)
-    for _ in 0..33 { inside.tick() }
+    inside.breathe(heaviest(inside.glass).at.below(-4.0), 80.0)
+    run_for(edit inside, 33)
   }
 
-  expect heaviest(inside).water < 1_000_000
+  expect heaviest(inside.glass).water < 1_000_000
 }
 
 type Move = press(Bool, Tip, i8, i8) | drag(Bool, i8, i8) | lift(Bool) | breathe(i8, i8) | wait
@@ -157,7 +151,7 @@ test "whatever two fingers and a mouth do, no two beads are left overlapping" (m
       :drag(is_left, x, y) => inside.drag(Int(is_left), Point(F64(x), F64(y)))
       :lift(is_left) => inside.lift(Int(is_left))
       :breathe(x, y) => inside.breathe(Point(F64(x), F64(y)), 90.0)
-      :wait => for _ in 0..10 { inside.tick() }
+      :wait => run_for(edit inside, 10)
     }
 
     beads = inside.glass.beads.all
@@ -185,16 +179,15 @@ fn after(deeds: [Deed], missing: [Hand]) -> Inside {
     match deed {
       :draw(hand, tip, x, y, to_x, to_y) => {
         if missing.has(hand) { continue }
-        inside.press(1, tip, spot(x, y), stroke: if hand == :page { none } else { Int(hand) })
-        inside.drag(1, spot(to_x, to_y))
-        inside.lift(1)
+        stroke = if hand == :page { none } else { Int(hand) }
+        draw(edit inside, stroke, spot(x, y), spot(to_x, to_y), tip: tip)
         inside.glass.beads = Beads()
       }
       :leave_ghost(x, y, to_x, to_y) =>
         inside.leave_ghosts([Stroke { radius: 4.0, points: [spot(x, y), spot(to_x, to_y)] }])
       :leave_doodle(x, y) => inside.glass.leave_doodle(spot(x, y), 4.0)
       :breathe(x, y) => inside.breathe(spot(x, y), 40.0)
-      :wait(ticks) => for _ in 0..ticks { inside.tick() }
+      :wait(ticks) => run_for(edit inside, ticks)
     }
   }
 
@@ -236,16 +229,6 @@ test "a doodle that's left late, even under a breath, looks like a ghost that wa
   always_there = [Deed.leave_ghost(20, 20, 20, 20)] + earlier
   expect after(late + breath, []).glass.pane == after(always_there + breath, []).glass.pane
   expect_no_trace(late + [:wait(40), :draw(:first, :finger, 0, 20, 40, 22), :wait(30)])
-}
-
-fn draw(edit inside: Inside, stroke: Int, from: Point, to: Point, tip: Tip = :finger) {
-  inside.press(1, tip, from, stroke: stroke)
-  inside.drag(1, to)
-  inside.lift(1)
-}
-
-fn run_for(edit inside: Inside, ticks: Int) {
-  for _ in 0..ticks { inside.tick() }
 }
 
 fn mist_in_row(inside: Inside, row: Int) -> List<u8> {
@@ -335,10 +318,10 @@ test "a track that has been forgotten, after a breath or with age, doesn't come 
   is_breathed_on = each(true, false)
   var inside = Inside(60)
   inside.glass.beads.add(Bead { at: Point(30.0, 5.0), water: 250_000 })
-  pass(edit inside, 4)
+  run_for(edit inside, 4 * ticks_per_second)
   inside.glass.beads = Beads()
   if is_breathed_on { inside.breathe(Point(30.0, 30.0), 80.0) }
-  pass(edit inside, if is_breathed_on { 2 } else { 242 })
+  run_for(edit inside, (if is_breathed_on { 2 } else { 242 }) * ticks_per_second)
   expect inside.glass.history.marks().all(mark => mark.cause is :breath)
   before = copy inside.glass.pane.mist
   draw(edit inside, 0, Point(10.0, 30.0), Point(50.0, 30.0))

@@ -1,7 +1,7 @@
+import ./inside_helpers { mist_at }
+
 const middle = Point(20.0, 20.0)
 const beside = Point(30.0, 20.0)
-
-fn mist_at(pane: Pane, point: Point) -> u8 { pane.mist[pane.cell_at(point)] }
 
 fn air(edit pane: Pane, turns: Int) {
   for turn in 0..turns {
