@@ -1,6 +1,6 @@
 import test_tabs { css, wait }
 
-import ./helpers { brightness, draw, is_clear, open_car }
+import ./helpers { breathe, brightness, draw, open_car, shows_heart }
 
 with test_tabs
 
@@ -19,12 +19,11 @@ test "the hints lead from drawing to breathing, and then go" {
 test "the page draws a heart, and hides a word that only breath shows" {
   tab = open_car()
   wait(1s)
-  expect brightness(tab, 296.0, 123.0) < brightness(tab, 296.0, 105.0) - 30
+  expect shows_heart(tab)
 
   // These points are on the stem of the H, and beside it.
   expect (brightness(tab, 64.0, 178.0) - brightness(tab, 53.0, 178.0)).abs() < 10
-  tab.click("Breathe")
-  wait(2s)
+  breathe(tab)
   expect brightness(tab, 64.0, 178.0) - brightness(tab, 53.0, 178.0) > 25
 }
 

@@ -1,15 +1,14 @@
 import test_tabs { css, role, wait }
 
-import ./helpers { brightness, canvas, draw, is_clear, open_car, send }
+import ./helpers { breathe, brightness, canvas, draw, draw_bar, is_clear, open_car, send }
 
 with test_tabs
 
 test "cleaning leaves no drawing and no ghost, and stops the opening picture" {
   tab = open_car()
-  draw(tab, [(100.0, 50.0), (180.0, 50.0)])
+  draw_bar(tab)
   tab.click("Clean the glass")
-  tab.click("Breathe")
-  wait(2s)
+  breathe(tab)
   expect (brightness(tab, 140.0, 50.0) - brightness(tab, 140.0, 37.0)).abs() < 12
 
   // These points are on the second half of the heart, and beside it.
@@ -33,7 +32,7 @@ test "Undo brings back a drawing, even one that was cleaned in mid stroke" {
 
 test "what was drawn between Clean and Undo can be brought back too" {
   tab = open_car()
-  draw(tab, [(100.0, 50.0), (180.0, 50.0)])
+  draw_bar(tab)
   tab.press("c")
   draw(tab, [(100.0, 90.0), (180.0, 90.0)])
   for is_first_back in [true, false, true] {
@@ -45,7 +44,7 @@ test "what was drawn between Clean and Undo can be brought back too" {
 
 test "a double click on Clean offers one Undo, which brings back the drawing" {
   tab = open_car()
-  draw(tab, [(100.0, 50.0), (180.0, 50.0)])
+  draw_bar(tab)
   tab.double_click("Clean the glass")
   expect tab.count("Undo") == 1
   tab.click("Undo")

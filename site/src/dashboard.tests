@@ -1,16 +1,18 @@
 import test_tabs { css, wait }
 
-import ./helpers { brightness, canvas, draw, is_clear, open_car }
+import ./helpers {
+  breathe, breathe_on, brightness, canvas, draw, draw_bar, is_clear, open_car, right_click,
+}
 
 with test_tabs
 
 test "the chosen tip sets the width of the stroke" {
   tab = open_car()
   tab.click("Little finger")
-  draw(tab, [(100.0, 50.0), (180.0, 50.0)])
+  draw_bar(tab)
   expect is_clear(tab, 140.0, 50.0) and not is_clear(tab, 140.0, 43.0)
   tab.click("Palm")
-  draw(tab, [(100.0, 50.0), (180.0, 50.0)])
+  draw_bar(tab)
   expect is_clear(tab, 140.0, 30.0) and not is_clear(tab, 212.0, 50.0)
   expect ["Little finger", "Finger", "Palm"].map(
     tip => tab.attribute(tip, "aria-pressed") == "true"
@@ -20,9 +22,8 @@ test "the chosen tip sets the width of the stroke" {
 test "breathing fogs a drawing over, and leaves its ghost" {
   tab = open_car()
   resting = brightness(tab, 140.0, 50.0)
-  draw(tab, [(100.0, 50.0), (180.0, 50.0)])
-  tab.click("Breathe")
-  wait(2s)
+  draw_bar(tab)
+  breathe(tab)
   (ghost, beside) = (brightness(tab, 140.0, 50.0), brightness(tab, 140.0, 37.0))
   expect not is_clear(tab, 140.0, 50.0)
   expect beside > resting + 20 and ghost < beside - 30
@@ -31,9 +32,7 @@ test "breathing fogs a drawing over, and leaves its ghost" {
 test "a right click breathes on one spot, and draws nothing" {
   tab = open_car()
   draw(tab, [(80.0, 50.0), (220.0, 50.0)])
-  tab.point_at(canvas(), 90.0, 65.0)
-  tab.right_click(canvas())
-  wait(2s)
+  breathe_on(tab, 90.0, 65.0)
   expect not is_clear(tab, 90.0, 50.0) and is_clear(tab, 200.0, 50.0)
   expect brightness(tab, 90.0, 68.0) > brightness(tab, 90.0, 50.0) + 30
 }
@@ -44,16 +43,14 @@ test "each of several quick right clicks fogs its spot, and Breathe after them f
   spots = [80.0, 230.0, 400.0, 560.0]
   for x in spots { draw(tab, [(x - 10.0, 60.0), (x + 10.0, 60.0)]) }
   for x in spots {
-    tab.point_at(canvas(), x, 60.0)
-    tab.right_click(canvas())
+    right_click(tab, x, 60.0)
     wait(200ms)
   }
 
   wait(600ms)
   expect spots.map(x => is_clear(tab, x, 60.0)) == [false, false, false, false]
   before = brightness(tab, 210.0, 330.0)
-  tab.click("Breathe")
-  wait(2s)
+  breathe(tab)
   expect brightness(tab, 210.0, 330.0) > before + 20
 }
 

@@ -1,6 +1,6 @@
 import test_tabs { BrowserTab, open_blank_tab, wait }
 
-import ./helpers { brightness, canvas, draw, link, open_car, resize_picture }
+import ./helpers { breathe, breathe_on, brightness, draw, link, open_car, resize_picture, shade_at }
 
 with test_tabs
 
@@ -37,24 +37,11 @@ fn open_with_heart(width: Int = 640, height: Int = 440) -> BrowserTab {
 
 fn cross_hello(tab: BrowserTab) { draw(tab, [(40.0, 200.0), (220.0, 200.0)]) }
 
-fn breathe(tab: BrowserTab) {
-  tab.click("Breathe")
-  wait(2s)
-}
-
-fn right_click(tab: BrowserTab, x: F64, y: F64) {
-  tab.point_at(canvas(), x, y)
-  tab.right_click(canvas())
-  wait(2s)
-}
-
 // How much darker each probe is than the glass on both sides of its line.
 fn shades(tab: BrowserTab, probes: [Probe], corner: Point) -> List<Int> {
   probes.map(probe => {
-    (x, y) = (corner.x + probe.x, corner.y + probe.y)
     (across, down) = if probe.is_level { (0.0, 7.0) } else { (7.0, 0.0) }
-    beside = brightness(tab, x - across, y - down) + brightness(tab, x + across, y + down)
-    beside / 2 - brightness(tab, x, y)
+    shade_at(tab, corner.x + probe.x, corner.y + probe.y, across: across, down: down)
   })
 }
 
@@ -134,7 +121,7 @@ test "an earlier breath on a spot that showed no doodle doesn't stop HELLO from 
   set_time_limit(2m)
   tab = open_with_heart()
   (x, y) = each((320.0, 390.0), (130.0, 50.0))
-  right_click(tab, x, y)
+  breathe_on(tab, x, y)
   cross_hello(tab)
   breathe(tab)
   expect_hello_has_moved(tab)
@@ -144,9 +131,9 @@ test "a breath on one spot shows part of HELLO only once it has come out, clear 
   set_time_limit(5m)
   tab = open_with_heart()
   cross_hello(tab)
-  right_click(tab, 70.0, 180.0)
+  breathe_on(tab, 70.0, 180.0)
   expect_only_fog(tab, on_hello[..2], usual_hello)
-  right_click(tab, 70.0, 50.0)
+  breathe_on(tab, 70.0, 50.0)
   expect_only_fog(tab, on_hello, top_left)
   breathe(tab)
 
@@ -154,7 +141,7 @@ test "a breath on one spot shows part of HELLO only once it has come out, clear 
   tab.resize(240, 240)
   wait(1m)
   resize_picture(tab, 640, 440)
-  right_click(tab, 70.0, 50.0)
+  breathe_on(tab, 70.0, 50.0)
   expect_whole(tab, on_hello[..2], top_left)
   expect_only_fog(tab, on_hello[5..], top_left)
 }
@@ -162,7 +149,7 @@ test "a breath on one spot shows part of HELLO only once it has come out, clear 
 test "a right click that grazes HELLO leaves no scrap of it, and it can still move whole" {
   set_time_limit(2m)
   tab = open_with_heart()
-  right_click(tab, 130.0, 298.0)
+  breathe_on(tab, 130.0, 298.0)
   draw(tab, [(118.0, 150.0), (118.0, 218.0)])
   breathe(tab)
   expect_hello_has_moved(tab)
@@ -178,7 +165,7 @@ test "a right click that grazes HELLO leaves no scrap of it, and it can still mo
 test "a right click on HELLO shows no letter, and Breathe then brings out all of it" {
   set_time_limit(2m)
   tab = open_with_heart()
-  right_click(tab, 60.0, 200.0)
+  breathe_on(tab, 60.0, 200.0)
   expect_only_fog(tab, on_hello[..3], usual_hello)
   is_in_the_way = each(true, false)
   if is_in_the_way { draw(tab, [(230.0, 240.0)]) }
@@ -191,7 +178,7 @@ test "a right click brings out the cat only if it reaches all of it" {
   set_time_limit(2m)
   tab = open_with_heart()
   x = each(531.0, 470.0)
-  right_click(tab, x, 250.0)
+  breathe_on(tab, x, 250.0)
   if x == 470.0 {
     expect_only_fog(tab, on_cat, usual_cat)
     breathe(tab)

@@ -1,28 +1,17 @@
 import test_tabs { BrowserTab, wait }
 
 import ./helpers {
-  brightness, canvas, draw, fit_window, is_clear, link, open_car, resize_picture, send,
+  bar_link, breathe, brightness, canvas, cross_link, draw, draw_cross, fit_window, is_clear, link,
+  message_address, open_car, resize_picture, send, shade_at, shows_heart,
 }
 
 with test_tabs
-
-const cross_link = "AAAERJFWBdFWRTE4BTF-"
 
 fn open_clean() -> BrowserTab {
   tab = open_car()
   tab.press("c")
   tab.click("Dismiss")
   tab
-}
-
-fn draw_cross(tab: BrowserTab) {
-  draw(tab, [(100.0, 50.0), (180.0, 50.0)])
-  draw(tab, [(140.0, 20.0), (140.0, 90.0)])
-}
-
-// How much darker a point is than the glass 20 pixels to either side of it.
-fn shade_at(tab: BrowserTab, x: F64, y: F64) -> Int {
-  (brightness(tab, x - 20.0, y) + brightness(tab, x + 20.0, y)) / 2 - brightness(tab, x, y)
 }
 
 fn is_fog(tab: BrowserTab, x: F64, y: F64) -> Bool {
@@ -46,10 +35,9 @@ test "an upright that's taken back leaves no outline or ghost, and the line it c
   for i, (x, y) in rim { expect (brightness(tab, x, y) - untouched[i]).abs() < 6 }
   along = [104.0, 124.0, 132.0, 140.0, 148.0, 156.0, 176.0]
   expect along.all(x => is_clear(tab, x, 50.0))
-  expect link(tab) == "AAACRJFWBdFW"
+  expect link(tab) == bar_link
 
-  tab.click("Breathe")
-  wait(2s)
+  breathe(tab)
   expect along.all(x => brightness(tab, x, 37.0) - brightness(tab, x, 50.0) > 30)
   expect is_fog(tab, 140.0, 28.0) and is_fog(tab, 140.0, 75.0)
 }
@@ -89,7 +77,7 @@ test "a stroke that left the picture and came back goes whole, and returns as it
 }
 
 test "a friend's message can't be taken back, and stays hidden and whole under a slip" {
-  tab = open_car("/#AAAERzmIBzpQSMmICMpQ")
+  tab = open_car(message_address)
   expect are_both_disabled(tab)
   tab.press("z")
   places = [270.0, 320.0, 370.0]
@@ -99,8 +87,7 @@ test "a friend's message can't be taken back, and stays hidden and whole under a
   wait(200ms)
   for i, x in places { expect (brightness(tab, x, 220.0) - untouched[i]).abs() < 6 }
 
-  tab.click("Breathe")
-  wait(2s)
+  breathe(tab)
   for x in [270.0, 370.0] {
     for y in [200.0, 212.0, 220.0, 228.0] { expect shade_at(tab, x, y) > 25 }
   }
@@ -174,7 +161,7 @@ test "the heart can't be taken back, and goes on being drawn when a stroke is" {
   for _ in 0..2 { tab.press("z") }
   wait(1s)
   expect tab.is_disabled("Take back") and is_fog(tab, 100.0, 50.0)
-  expect brightness(tab, 296.0, 123.0) < brightness(tab, 296.0, 105.0) - 30
+  expect shows_heart(tab)
 }
 
 test "the keyboard's stroke ends when it's taken back, and only a new one forgets it" {

@@ -3,6 +3,13 @@ import test_tabs { BrowserTab, css, open_blank_tab, wait }
 
 import ./message
 
+// What `link` gives after `draw_bar`, and after `draw_cross`.
+pub const bar_link = "AAACRJFWBdFW"
+pub const cross_link = "AAAERJFWBdFWRTE4BTF-"
+
+// This message has two upright lines, at x = 270 and x = 370.
+pub const message_address = "/#AAAERzmIBzpQSMmICMpQ"
+
 pub fn canvas() -> Text { css("canvas") }
 
 // The low frame rate makes the tests quicker.
@@ -38,6 +45,30 @@ pub fn draw(tab: BrowserTab, points: [(F64, F64)]) {
   wait(200ms)
 }
 
+// Only the night sky is behind it, so `is_clear` is right all along it.
+pub fn draw_bar(tab: BrowserTab) { draw(tab, [(100.0, 50.0), (180.0, 50.0)]) }
+
+pub fn draw_cross(tab: BrowserTab) {
+  draw_bar(tab)
+  draw(tab, [(140.0, 20.0), (140.0, 90.0)])
+}
+
+pub fn right_click(tab: BrowserTab, x: F64, y: F64) {
+  tab.point_at(canvas(), x, y)
+  tab.right_click(canvas())
+}
+
+// These two wait until the breath is spent.
+pub fn breathe(tab: BrowserTab) {
+  tab.click("Breathe")
+  wait(2s)
+}
+
+pub fn breathe_on(tab: BrowserTab, x: F64, y: F64) {
+  right_click(tab, x, y)
+  wait(2s)
+}
+
 // Presses Send, and returns the points of each stroke in the link. They're in cells of the glass,
 // so in a picture of 640 by 440, each y is 100 more than its pixel's.
 pub fn send(tab: BrowserTab) -> List<List<(F64, F64)>> {
@@ -60,3 +91,15 @@ pub fn brightness(tab: BrowserTab, x: F64, y: F64) -> Int {
 
 // Whether the dark of the night shows at a point. It's only right where no light is behind it.
 pub fn is_clear(tab: BrowserTab, x: F64, y: F64) -> Bool { brightness(tab, x, y) < 60 }
+
+// How much darker a point is than the glass this far to either side of it. It takes the mean of
+// the two sides, since the lights behind can make one brighter.
+pub fn shade_at(tab: BrowserTab, x: F64, y: F64, across: F64 = 20.0, down: F64 = 0.0) -> Int {
+  beside = brightness(tab, x - across, y - down) + brightness(tab, x + across, y + down)
+  beside / 2 - brightness(tab, x, y)
+}
+
+// These points are on the first half of the heart, and just above it.
+pub fn shows_heart(tab: BrowserTab) -> Bool {
+  brightness(tab, 296.0, 123.0) < brightness(tab, 296.0, 105.0) - 30
+}

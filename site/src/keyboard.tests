@@ -1,6 +1,6 @@
 import test_tabs { BrowserTab, css, role, wait }
 
-import ./helpers { canvas, draw, is_clear, link, open_car, send }
+import ./helpers { bar_link, canvas, draw, draw_bar, is_clear, link, open_car, right_click, send }
 
 with test_tabs
 
@@ -46,21 +46,19 @@ test "Enter breathes on just the spot under the keyboard's finger, as a right cl
   expect not is_clear(tab, 160.0, 58.0) and is_clear(tab, 570.0, 45.0)
 }
 
-const bar = [(100.0, 50.0), (180.0, 50.0)]
-
 test "after I draw, Enter and Space don't press Clean or Take back again, until I Tab there" {
   set_time_limit(2m)
   tab = open_car()
   tab.click("Clean the glass")
-  draw(tab, bar)
+  draw_bar(tab)
   for key in ["enter", "space"] { tab.press(key) }
   wait(200ms)
-  expect is_clear(tab, 140.0, 50.0) and link(tab) == "AAACRJFWBdFW"
+  expect is_clear(tab, 140.0, 50.0) and link(tab) == bar_link
 
   tab.click("Take back")
-  draw(tab, bar)
+  draw_bar(tab)
   tab.press("space")
-  expect tab.is_enabled("Take back") and link(tab) == "AAACRJFWBdFW"
+  expect tab.is_enabled("Take back") and link(tab) == bar_link
 
   for (key, is_drawn) in [("z", false), ("y", true)] {
     tab.press(key)
@@ -80,10 +78,7 @@ type Press = click | right_click | touch
 fn press_glass(tab: BrowserTab, press: Press) {
   match press {
     :click => draw(tab, [(100.0, 300.0)])
-    :right_click => {
-      tab.point_at(canvas(), 100.0, 300.0)
-      tab.right_click(canvas())
-    }
+    :right_click => right_click(tab, 100.0, 300.0)
     :touch => {
       tab.finger_down(canvas(), 100.0, 300.0)
       tab.finger_up()
@@ -123,7 +118,7 @@ test "whichever button I've used, and however I press on the glass, the keys the
 test "nor does a notice or Help give the keys back to a button that I'd left for the glass" {
   set_time_limit(3m)
   tab = open_car()
-  draw(tab, bar)
+  draw_bar(tab)
   tab.click("Clean the glass")
   if each(true, false) {
     tab.press("f8")

@@ -1,6 +1,9 @@
 import test_tabs { css, wait }
 
-import ./helpers { brightness, canvas, draw, is_clear, open_car, send }
+import ./helpers {
+  breathe, brightness, canvas, draw, draw_bar, is_clear, link, message_address, open_car, send,
+  shows_heart,
+}
 import ./point { Point }
 import ./stroke { Stroke }
 
@@ -9,16 +12,14 @@ with test_tabs
 test "a friend who opens the link sees only fog, until they breathe" {
   sender = open_car()
   draw(sender, [(100.0, 50.0), (100.0, 350.0)])
-  sender.click("Send as a secret")
-  link = sender.copied() else panic("nothing was copied")
+  sent = link(sender)
   sender.close()
 
   // The line arrives in the middle of the glass.
-  tab = open_car("/#{link.cut('#').1 else ""}")
+  tab = open_car("/#{sent}")
   expect tab.texts(css(".hint p")) == ["Someone left you a message. Breathe on the glass."]
   expect (brightness(tab, 305.0, 80.0) - brightness(tab, 320.0, 80.0)).abs() < 10
-  tab.click("Breathe")
-  wait(2s)
+  breathe(tab)
   expect brightness(tab, 305.0, 80.0) - brightness(tab, 320.0, 80.0) > 25
 
   // The page's own hidden word isn't there.
@@ -28,21 +29,19 @@ test "a friend who opens the link sees only fog, until they breathe" {
 test "the link has just what the visitor has drawn since cleaning, and Undo brings that back" {
   tab = open_car()
   tab.click("Palm")
-  draw(tab, [(100.0, 50.0), (180.0, 50.0)])
+  draw_bar(tab)
   tab.point_at(canvas(), 300.0, 300.0)
   tab.click("Clean the glass")
   tab.click("Send as a secret")
   expect tab.is_visible("Draw your secret first.") and tab.copied() is none
   tab.click("Undo")
-  tab.click("Send as a secret")
-  link = tab.copied() else panic("nothing was copied")
-  expect message.decode(link.cut('#').1 else "")
+  expect message.decode(link(tab))
     == [Stroke { radius: 26.0, points: [Point(100.0, 150.0), Point(180.0, 150.0)] }]
 }
 
 test "a link that's opened over a drawing offers Undo, and so does going forward to it again" {
   tab = open_car()
-  draw(tab, [(100.0, 50.0), (180.0, 50.0)])
+  draw_bar(tab)
   for is_first_time in [true, false] {
     if is_first_time { tab.visit("/#AAABQwDB") } else { tab.forward() }
     wait(200ms)
@@ -67,11 +66,10 @@ test "a message that's cleaned away unread comes back with its hint" {
 test "a link that has lost its last stroke says so, and doesn't show the rest as the message" {
   sender = open_car()
   for x in [100.0, 200.0] { draw(sender, [(x, 50.0), (x, 350.0)]) }
-  sender.click("Send as a secret")
-  link = sender.copied() else panic("nothing was copied")
+  sent = link(sender)
   sender.close()
 
-  tab = open_car("/#{link.first_bytes(link.size - 8).cut('#').1 else ""}")
+  tab = open_car("/#{sent.first_bytes(sent.size - 8)}")
   expect tab.is_visible("This link's message can't be read. It may have been cut short.")
   expect tab.texts(css(".hint p")) == ["Draw in the fog with your finger."]
 }
@@ -83,10 +81,9 @@ test "a damaged link says so, and the page opens as usual" {
 }
 
 test "a link that has been sent still opens, and a breath shows its two bars" {
-  tab = open_car("/#AAAERzmIBzpQSMmICMpQ")
+  tab = open_car(message_address)
   expect tab.texts(css(".hint p")) == ["Someone left you a message. Breathe on the glass."]
-  tab.click("Breathe")
-  wait(2s)
+  breathe(tab)
   for x in [270.0, 370.0] {
     expect brightness(tab, x - 15.0, 310.0) - brightness(tab, x, 310.0) > 25
   }
@@ -97,12 +94,12 @@ test "a word, or a link with no count, gives the warning and the usual heart" {
   expect tab.is_visible("This link's message can't be read. It may have been cut short.")
   expect tab.texts(css(".hint p")) == ["Draw in the fog with your finger."]
   wait(1s)
-  expect brightness(tab, 296.0, 123.0) < brightness(tab, 296.0, 105.0) - 30
+  expect shows_heart(tab)
 }
 
 test "going to an address that isn't a message leaves the drawing alone" {
   tab = open_car()
-  draw(tab, [(100.0, 50.0), (180.0, 50.0)])
+  draw_bar(tab)
   tab.visit("/#{each("main", "picture", "%", "%FF")}")
   wait(200ms)
   expect tab.is_visible("This link's message can't be read. It may have been cut short.")

@@ -1,13 +1,16 @@
 import test_tabs { wait }
 
-import ./helpers { brightness, canvas, draw, fit_window, is_clear, open_car, resize_picture, send }
+import ./helpers {
+  breathe, brightness, canvas, draw, draw_bar, fit_window, is_clear, link, open_car, resize_picture,
+  send, shade_at,
+}
 
 with test_tabs
 
 test "dragging clears the fog along the stroke, and hovering doesn't" {
   tab = open_car()
   tab.point_at(canvas(), 100.0, 90.0)
-  draw(tab, [(100.0, 50.0), (180.0, 50.0)])
+  draw_bar(tab)
   tab.point_at(canvas(), 240.0, 50.0)
   wait(200ms)
   expect [80.0, 100.0, 140.0, 180.0, 210.0].map(x => is_clear(tab, x, 50.0))
@@ -30,7 +33,7 @@ test "two fingers draw two lines, and an interrupted touch isn't joined to the n
 
 test "a drawing survives turning the screen on its side and back" {
   tab = open_car()
-  draw(tab, [(100.0, 50.0), (180.0, 50.0)])
+  draw_bar(tab)
   tab.resize(360, 700)
   wait(300ms)
   fit_window(tab, pixel_ratio: 2.0)
@@ -45,18 +48,13 @@ test "a stroke that dips below the picture is sent as the two bars that were see
   sender = open_car()
   draw(sender, dipped_u)
   expect send(sender) == [[(100.0, 400.0), (100.0, 540.0)], [(300.0, 540.0), (300.0, 400.0)]]
-  link = sender.copied() else panic("nothing was copied")
+  sent = link(sender)
   sender.close()
 
   // The bars arrive in the middle, from y = 150 to 290, with nothing between their lower ends.
-  tab = open_car("/#{link.cut('#').1 else ""}")
-  tab.click("Breathe")
-  wait(2s)
-  for x in [220.0, 420.0] {
-    // The lights behind make one side brighter than the other.
-    beside = (brightness(tab, x - 15.0, 280.0) + brightness(tab, x + 15.0, 280.0)) / 2
-    expect beside - brightness(tab, x, 280.0) > 25
-  }
+  tab = open_car("/#{sent}")
+  breathe(tab)
+  for x in [220.0, 420.0] { expect shade_at(tab, x, 280.0, across: 15.0) > 25 }
 
   for y in [290.0, 310.0] {
     expect (brightness(tab, 320.0, y - 15.0) - brightness(tab, 320.0, y)).abs() < 12
@@ -67,8 +65,7 @@ test "a taller window shows no ghost where the pointer crossed below the picture
   tab = open_car()
   draw(tab, dipped_u)
   resize_picture(tab, 640, 640)
-  tab.click("Breathe")
-  wait(2s)
+  breathe(tab)
   expect (brightness(tab, 200.0, 565.0) - brightness(tab, 200.0, 580.0)).abs() < 12
   for x in [100.0, 300.0] {
     expect brightness(tab, x - 15.0, 500.0) - brightness(tab, x, 500.0) > 25

@@ -1,6 +1,6 @@
 import test_tabs { wait }
 
-import ./helpers { brightness, open_car, resize_picture }
+import ./helpers { brightness, is_clear, open_car, resize_picture }
 
 type Place = Int where 0 <= it <= 640
 type Length = Int where 1 <= it <= 200

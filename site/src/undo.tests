@@ -1,6 +1,6 @@
 import test_tabs { BrowserTab, css, wait }
 
-import ./helpers { draw, link, open_car, send }
+import ./helpers { cross_link, draw, draw_cross, link, open_car, send }
 
 with test_tabs
 
@@ -13,8 +13,7 @@ fn middle_of(tab: BrowserTab, button: Str) -> (F64, F64) {
 test "a double click on Undo draws no dot, and forgets nothing that could be put back" {
   set_time_limit(2m)
   tab = open_car()
-  draw(tab, [(100.0, 50.0), (180.0, 50.0)])
-  draw(tab, [(140.0, 20.0), (140.0, 90.0)])
+  draw_cross(tab)
   for key in ["z", "z", "c"] { tab.press(key) }
   wait(300ms)
   (x, y) = middle_of(tab, "Undo")
@@ -22,7 +21,7 @@ test "a double click on Undo draws no dot, and forgets nothing that could be put
   wait(200ms)
   draw(tab, [(x, y)])
   for _ in 0..2 { tab.press("y") }
-  expect link(tab) == "AAAERJFWBdFWRTE4BTF-"
+  expect link(tab) == cross_link
 
   tab.click("Dismiss")
   wait(600ms)
