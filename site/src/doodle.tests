@@ -1,7 +1,6 @@
 import ./doodles
 import ./frame { glass_side }
-import ./inside { Inside }
-import ./inside_helpers { draw, run_for }
+import ./inside { Inside, draw, run_for }
 
 const wide = Frame.fitting(640.0, 440.0)
 const tall = Frame.fitting(440.0, 640.0)

@@ -1,196 +1,178 @@
-import test_tabs { BrowserTab, wait }
-
-import ./helpers {
-  bar_link, breathe, brightness, canvas, cross_link, draw, draw_cross, fit_window, is_clear, link,
-  message_address, open_car, resize_picture, send, shade_at, shows_heart,
+// What Take back leaves on the glass, cell by cell. take_back.tests tries it on the page.
+import ./bead { Bead }
+import ./finger { Tip }
+import ./inside {
+  Inside, add_bead, draw, leave_doodle_dab, remove_beads, run_for, ticks_per_second,
 }
+import ./point { Point }
+import ./stroke { Stroke }
 
-with test_tabs
+type Place = Int where -8 <= it <= 48
+type Hand = first | second | third | page
 
-fn open_clean() -> BrowserTab {
-  tab = open_car()
-  tab.press("c")
-  tab.click("Dismiss")
-  tab
-}
+type Deed =
+  | draw(Hand, Tip, Place, Place, Place, Place)
+  | leave_ghost(Place, Place, Place, Place)
+  | leave_doodle(Place, Place)
+  | breathe(Place, Place)
+  | wait(u8)
 
-fn is_fog(tab: BrowserTab, x: F64, y: F64) -> Bool {
-  not is_clear(tab, x, y) and shade_at(tab, x, y).abs() < 12
-}
+fn spot(x: Place, y: Place) -> Point { Point(F64(x), F64(y)) }
 
-fn are_both_disabled(tab: BrowserTab) -> Bool {
-  tab.is_disabled("Take back") and tab.is_disabled("Put back")
-}
-
-test "an upright that's taken back leaves no outline or ghost, and the line it crossed whole" {
-  set_time_limit(2m)
-  tab = open_clean()
-  rim = [20.0, 24.0, 28.0, 32.0, 36.0].flat_map(y => [(132.0, y), (148.0, y)])
-  untouched = rim.map(((x, y)) => brightness(tab, x, y))
-  draw_cross(tab)
-  expect link(tab) == cross_link
-  tab.press("z")
-  wait(1s)
-  expect is_fog(tab, 140.0, 28.0) and is_fog(tab, 140.0, 75.0)
-  for i, (x, y) in rim { expect (brightness(tab, x, y) - untouched[i]).abs() < 6 }
-  along = [104.0, 124.0, 132.0, 140.0, 148.0, 156.0, 176.0]
-  expect along.all(x => is_clear(tab, x, 50.0))
-  expect link(tab) == bar_link
-
-  breathe(tab)
-  expect along.all(x => brightness(tab, x, 37.0) - brightness(tab, x, 50.0) > 30)
-  expect is_fog(tab, 140.0, 28.0) and is_fog(tab, 140.0, 75.0)
-}
-
-test "a stroke is put back in its own width, until a new one is drawn" {
-  tab = open_clean()
-  draw_cross(tab)
-  tab.press("z")
-  tab.click("Palm")
-  tab.press("y")
-  wait(200ms)
-  expect is_clear(tab, 140.0, 28.0) and is_clear(tab, 140.0, 75.0)
-  expect not is_clear(tab, 127.0, 28.0) and not is_clear(tab, 153.0, 28.0)
-  expect link(tab) == cross_link
-
-  for _ in 0..2 { tab.press("z") }
-  tab.click("Send as a secret")
-  expect tab.is_disabled("Take back") and tab.is_visible("Draw your secret first.")
-  expect tab.is_enabled("Put back")
-  draw(tab, [(300.0, 300.0)])
-  expect tab.is_disabled("Put back") and send(tab) == [[(300.0, 400.0)]]
-}
-
-test "a stroke that left the picture and came back goes whole, and returns as its two bars" {
-  tab = open_clean()
-  draw(tab, [(100.0, 300.0), (100.0, 480.0), (300.0, 480.0), (300.0, 300.0)])
-  tab.click("Take back")
-  wait(200ms)
-  expect is_fog(tab, 100.0, 340.0) and is_fog(tab, 300.0, 340.0) and tab.is_disabled("Take back")
-  tab.click("Put back")
-  expect link(tab) == "AAAERJJQBJLcR7LcB7JQ" and tab.is_disabled("Put back")
-
-  // A taller picture shows the glass at the old one's lower edge.
-  resize_picture(tab, 640, 640)
-  expect is_clear(tab, 100.0, 530.0) and is_clear(tab, 300.0, 530.0)
-  expect is_fog(tab, 200.0, 540.0) and is_fog(tab, 200.0, 400.0)
-}
-
-test "a friend's message can't be taken back, and stays hidden and whole under a slip" {
-  tab = open_car(message_address)
-  expect are_both_disabled(tab)
-  tab.press("z")
-  places = [270.0, 320.0, 370.0]
-  untouched = places.map(x => brightness(tab, x, 220.0))
-  draw(tab, [(230.0, 220.0), (410.0, 220.0)])
-  tab.press("z")
-  wait(200ms)
-  for i, x in places { expect (brightness(tab, x, 220.0) - untouched[i]).abs() < 6 }
-
-  breathe(tab)
-  for x in [270.0, 370.0] {
-    for y in [200.0, 212.0, 220.0, 228.0] { expect shade_at(tab, x, y) > 25 }
+// Each of the visitor's hands draws one stroke, in as many parts as it likes, and `missing` draw
+// nothing. The beads are removed, since a stroke changes where the drips of the others go.
+fn after(deeds: [Deed], missing: [Hand]) -> Inside {
+  var inside = Inside(40)
+  for deed in deeds {
+    match deed {
+      :draw(hand, tip, x, y, to_x, to_y) => {
+        if missing.has(hand) { continue }
+        stroke = if hand == :page { none } else { Int(hand) }
+        draw(edit inside, stroke, spot(x, y), spot(to_x, to_y), tip: tip)
+        remove_beads(edit inside)
+      }
+      :leave_ghost(x, y, to_x, to_y) =>
+        inside.leave_ghosts([Stroke { radius: 4.0, points: [spot(x, y), spot(to_x, to_y)] }])
+      :leave_doodle(x, y) => leave_doodle_dab(edit inside, spot(x, y))
+      :breathe(x, y) => inside.breathe(spot(x, y), 40.0)
+      :wait(ticks) => run_for(edit inside, ticks)
+    }
   }
 
-  expect is_fog(tab, 320.0, 220.0) and brightness(tab, 320.0, 220.0) > untouched[1] + 20
+  inside
 }
 
-test "of two fingers, the one that began last is taken back, and the other draws no more" {
-  tab = open_clean()
-  for (finger, x) in [(1, 100.0), (2, 400.0)] {
-    tab.finger_down(canvas(), x, 100.0, finger: finger)
+fn expect_no_trace(deeds: [Deed]) {
+  var inside = after(deeds, []), missing = List<Hand>()
+  for hand in [Hand.third, :second, :first] {
+    inside.take_back(Int(hand))
+    missing.push(hand)
+    expect inside.glass.pane == after(deeds, missing).glass.pane
+  }
+}
+
+test "taking back strokes leaves the very pane that never had them" (deeds: List<Deed>) {
+  expect_no_trace(deeds)
+}
+
+test "a stroke leaves no trace among old lines, ghosts and breaths, however long it has been" {
+  pause = List.filled(each(0, 1, 10, 45, 70, 130), Deed.wait(203))
+  older: List<Deed> = [
+    :leave_ghost(5, 0, 5, 40),
+    :draw(:page, :little_finger, 15, 0, 15, 40),
+    :wait(200),
+    :breathe(10, 20),
+    :wait(100),
+    :draw(:first, :little_finger, 30, 0, 30, 40),
+  ]
+  slip: List<Deed> = [:draw(:third, :finger, 0, 20, 40, 22), :wait(30), :breathe(30, 30)]
+  expect_no_trace(older + pause + slip + pause + [:breathe(0, 10), :wait(50)])
+}
+
+test "a doodle that's left late, even under a breath, looks like a ghost that was always there" {
+  pause = List.filled(each(0, 1, 10, 70, 130), Deed.wait(203))
+  breath: List<Deed> = [:breathe(20, 20), :wait(100)]
+  earlier = pause + each(List<Deed>(), breath)
+  late = earlier + [:leave_doodle(20, 20)]
+  always_there = [Deed.leave_ghost(20, 20, 20, 20)] + earlier
+  expect after(late + breath, []).glass.pane == after(always_there + breath, []).glass.pane
+  expect_no_trace(late + [:wait(40), :draw(:first, :finger, 0, 20, 40, 22), :wait(30)])
+}
+
+fn mist_in_row(inside: Inside, row: Int) -> List<u8> {
+  pane = inside.glass.pane
+  pane.mist[row * pane.side..(row + 1) * pane.side]
+}
+
+fn has_track_in_row(inside: Inside, row: Int) -> Bool {
+  mist_in_row(inside, row).any(mist => mist < 20)
+}
+
+test "a stroke that's taken back at once leaves no bead, even beyond the glass's edge" {
+  var inside = Inside(120)
+  (from, to) = each((Point(10.0, 60.0), Point(110.0, 70.0)), (Point(0.0, 0.0), Point(120.0, 0.0)))
+  draw(edit inside, 0, from, to, tip: each(Tip.little_finger, Tip.finger, Tip.palm))
+  run_for(edit inside, each(0, 3))
+  expect inside.glass.beads.all.size > 5
+  inside.take_back(0)
+  expect inside.glass.beads.all.is_empty() and inside.glass.pane == Pane(120)
+}
+
+// The dot's radius is 8, and these beads' are 1 and 2.5.
+test "a bead goes if any of it is within a cell of the stroke, and the others stay as they are" {
+  var inside = Inside(100)
+  draw(edit inside, 0, Point(50.0, 50.0), Point(50.0, 50.0))
+  near = [
+    Bead { at: Point(50.0, 50.0), water: 1406 },
+    Bead { at: Point(59.9, 50.0), water: 1406 },
+    Bead { at: Point(50.0, 38.6), water: 22_500 },
+  ]
+  far = [Bead { at: Point(39.9, 50.0), water: 1406 }, Bead { at: Point(58.2, 41.8), water: 22_500 }]
+  for bead in near[..] + far { add_bead(edit inside, bead) }
+  expect inside.glass.beads.all.size == 6
+  inside.take_back(0)
+  expect inside.glass.beads.all == far
+}
+
+test "a stroke's drips that have run clear stay with their tracks, and none outlines it" {
+  var inside = Inside(200)
+  draw(edit inside, 0, Point(20.0, 40.0), Point(180.0, 40.0))
+  run_for(edit inside, 240)
+  before = copy inside
+  inside.take_back(0)
+  for row in 0..50 { expect mist_in_row(inside, row).all(mist => mist == 160) }
+  for row in 64..200 { expect mist_in_row(inside, row) == mist_in_row(before, row) }
+
+  // Just below the stroke, a track is redrawn from marks a cell apart, so its soft edge can differ.
+  for row in 58..64 {
+    for column, was in mist_in_row(before, row) {
+      expect (Int(mist_in_row(inside, row)[column]) - was).abs() <= 16
+    }
   }
 
-  for (finger, x) in [(2, 400.0), (1, 100.0)] {
-    tab.finger_move(canvas(), x, 200.0, finger: finger)
+  clear = before.glass.beads.all.filter(bead => bead.at.y - bead.radius() >= 49.0)
+  expect has_track_in_row(inside, 60) and clear.size > 3 and inside.glass.beads.all == clear
+}
+
+test "a track stays whole where a stroke crossed it, or where it crossed the stroke" {
+  is_drip_first = each(true, false)
+  var inside = Inside(200)
+  add_bead(edit inside, Bead { at: Point(100.0, 5.0), water: 250_000 })
+  if is_drip_first { run_for(edit inside, 300) }
+  tip = each(Tip.little_finger, Tip.finger, Tip.palm)
+  draw(edit inside, 0, Point(20.0, 70.0), Point(180.0, 70.0), tip: tip)
+  run_for(edit inside, 300)
+  inside.take_back(0)
+  for row in 5..120 { expect has_track_in_row(inside, row) }
+  expect mist_in_row(inside, 70).count(mist => mist < 160) <= 12
+}
+
+// Depending on the pause, a drip from the level line falls into the upright and runs down it.
+test "a drip that ran down the stroke leaves no streak in its place" {
+  var inside = Inside(200)
+  draw(edit inside, 0, Point(100.0, 50.0), Point(180.0, 50.0))
+  run_for(edit inside, each(0, 6, 12, 24))
+  draw(edit inside, 1, Point(140.0, 20.0), Point(140.0, 90.0))
+  run_for(edit inside, each(0, 60, 400))
+  inside.take_back(1)
+  for row in [28, 75, 85] {
+    expect mist_in_row(inside, row)[136..145].all(mist => mist == 160)
   }
 
-  tab.finger_up(finger: 2)
-  wait(200ms)
-  expect shade_at(tab, 400.0, 180.0) > 25
-  tab.press("z")
-  tab.finger_move(canvas(), 100.0, 300.0, finger: 1)
-  tab.finger_up(finger: 1)
-  wait(200ms)
-  expect is_fog(tab, 400.0, 180.0) and shade_at(tab, 100.0, 180.0) > 25
-  expect is_fog(tab, 100.0, 290.0)
-  expect send(tab).map(points => [points[0], points[points.size - 1]])
-    == [[(100.0, 200.0), (100.0, 300.0)]]
+  expect mist_in_row(inside, 50)[100..180].all(mist => mist < 10)
 }
 
-test "Undo is offered for glass whose every stroke was taken back, and they can be put back" {
-  tab = open_clean()
-  draw_cross(tab)
-  for key in ["z", "z", "c"] { tab.press(key) }
-  expect tab.count("Undo") == 1 and are_both_disabled(tab)
-  tab.click("Undo")
-  for _ in 0..2 { tab.press("y") }
-  expect link(tab) == cross_link
-}
-
-test "a stroke is put back whole after turning the picture has hidden its ends" {
-  tab = open_clean()
-  resize_picture(tab, 440, 640)
-  tab.click("Palm")
-  draw(tab, [(220.0, 20.0), (220.0, 620.0)])
-  tab.press("z")
-  fit_window(tab)
-  tab.press("y")
-  expect link(tab) == "AAAC2ADUCAMs"
-  resize_picture(tab, 440, 640)
-  expect is_clear(tab, 220.0, 50.0) and is_clear(tab, 220.0, 590.0)
-}
-
-test "a stroke that's taken back doesn't count toward a link's limit" {
-  set_time_limit(3m)
-  tab = open_clean()
-  laps = List.filled_by(64, i => (10.0 + 620.0 * F64(i % 2), 200.0))
-  draw(tab, laps)
-  draw(tab, [(10.0, 300.0), (630.0, 300.0), (10.0, 300.0)])
-  tab.click("Send as a secret")
-  expect tab.is_visible("That's too much for a link. Take back some strokes, and try again.")
-  expect tab.copied() is none
-  tab.press("z")
-  expect send(tab) == [laps.map(((x, y)) => (x, y + 100.0))]
-}
-
-test "the heart can't be taken back, and goes on being drawn when a stroke is" {
-  tab = open_car()
-  expect are_both_disabled(tab)
-  draw(tab, [(100.0, 50.0)])
-  for _ in 0..2 { tab.press("z") }
-  wait(1s)
-  expect tab.is_disabled("Take back") and is_fog(tab, 100.0, 50.0)
-  expect shows_heart(tab)
-}
-
-test "the keyboard's stroke ends when it's taken back, and only a new one forgets it" {
-  tab = open_clean()
-  tab.focus(canvas())
-  for key in ["space", "up"] { tab.key_down(key) }
-  wait(200ms)
-  tab.press("z")
-  tab.key_repeat("space")
-  wait(200ms)
-  for key in ["up", "space"] { tab.key_up(key) }
-  for key in ["b", "w", "f", "l"] { tab.press(key) }
-  expect tab.is_disabled("Take back") and tab.is_visible("Draw your secret first.")
-  tab.press("y")
-  [points] = send(tab) else panic("there should be one stroke")
-  expect points[0] == (160.0, 210.0) and points.all(((_, y)) => y > 180.0)
-}
-
-test "opening a link leaves nothing to take back or put back, and Undo returns both" {
-  tab = open_clean()
-  draw_cross(tab)
-  tab.press("z")
-  tab.visit("/#AAABQwDB")
-  wait(200ms)
-  expect are_both_disabled(tab)
-  tab.click("Undo")
-  tab.press("y")
-  expect link(tab) == cross_link
-  for _ in 0..2 { tab.press("z") }
-  wait(200ms)
-  expect is_fog(tab, 140.0, 50.0) and is_fog(tab, 140.0, 28.0)
+test "a track that has been forgotten, after a breath or with age, doesn't come back" {
+  is_breathed_on = each(true, false)
+  var inside = Inside(60)
+  add_bead(edit inside, Bead { at: Point(30.0, 5.0), water: 250_000 })
+  run_for(edit inside, 4 * ticks_per_second)
+  remove_beads(edit inside)
+  if is_breathed_on { inside.breathe(Point(30.0, 30.0), 80.0) }
+  run_for(edit inside, (if is_breathed_on { 2 } else { 242 }) * ticks_per_second)
+  expect inside.glass.history.marks().all(mark => mark.cause is :breath)
+  before = copy inside.glass.pane.mist
+  draw(edit inside, 0, Point(10.0, 30.0), Point(50.0, 30.0))
+  inside.take_back(0)
+  expect inside.glass.pane.mist == before
 }

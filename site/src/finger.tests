@@ -1,4 +1,4 @@
-import ./inside_helpers { heaviest, mist_at }
+import ./inside { heaviest, mist_at }
 
 fn drawn(points: [Point], tip: Tip = :finger) -> Glass {
   var glass = Glass(200)

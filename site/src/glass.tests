@@ -1,4 +1,4 @@
-import ./inside_helpers { heaviest }
+import ./inside { heaviest }
 
 const start = Point(40.0, 10.0)
 

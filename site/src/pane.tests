@@ -1,4 +1,4 @@
-import ./inside_helpers { mist_at }
+import ./inside { mist_at }
 
 const middle = Point(20.0, 20.0)
 const beside = Point(30.0, 20.0)
