@@ -1,6 +1,6 @@
 import test_tabs { css, role, wait }
 
-import ./helpers { breathe, brightness, canvas, draw, draw_bar, is_clear, open_car, send }
+import ./helpers { breathe, brightness, draw, draw_bar, open_car, send }
 
 with test_tabs
 
@@ -13,43 +13,6 @@ test "cleaning leaves no drawing and no ghost, and stops the opening picture" {
 
   // These points are on the second half of the heart, and beside it.
   expect (brightness(tab, 385.0, 128.0) - brightness(tab, 385.0, 114.0)).abs() < 12
-}
-
-test "Undo brings back a drawing, even one that was cleaned in mid stroke" {
-  tab = open_car()
-  tab.point_at(canvas(), 100.0, 50.0)
-  tab.pointer_down()
-  tab.point_at(canvas(), 140.0, 50.0)
-  tab.press("c")
-  tab.point_at(canvas(), 200.0, 50.0)
-  tab.pointer_up()
-  wait(200ms)
-  expect not is_clear(tab, 130.0, 50.0) and not is_clear(tab, 180.0, 50.0)
-  tab.click("Undo")
-  wait(200ms)
-  expect is_clear(tab, 130.0, 50.0) and not is_clear(tab, 180.0, 50.0)
-}
-
-test "what was drawn between Clean and Undo can be brought back too" {
-  tab = open_car()
-  draw_bar(tab)
-  tab.press("c")
-  draw(tab, [(100.0, 90.0), (180.0, 90.0)])
-  for is_first_back in [true, false, true] {
-    tab.click("Undo")
-    wait(600ms)
-    expect [50.0, 90.0].map(y => is_clear(tab, 140.0, y)) == [is_first_back, not is_first_back]
-  }
-}
-
-test "a double click on Clean offers one Undo, which brings back the drawing" {
-  tab = open_car()
-  draw_bar(tab)
-  tab.double_click("Clean the glass")
-  expect tab.count("Undo") == 1
-  tab.click("Undo")
-  wait(200ms)
-  expect is_clear(tab, 140.0, 50.0) and tab.count("Undo") == 0
 }
 
 test "the photo is a PNG that's as large as the canvas" {

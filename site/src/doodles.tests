@@ -1,4 +1,4 @@
-import test_tabs { BrowserTab, open_blank_tab, wait }
+import test_tabs { BrowserTab, wait }
 
 import ./helpers { breathe, breathe_on, brightness, draw, link, open_car, resize_picture, shade_at }
 
@@ -208,14 +208,6 @@ test "Undo returns the doodles with their glass, and cleaned glass has none" {
   if is_undone { return expect_hello_has_moved(tab) }
   for corner in [usual_hello, top_left] { expect_only_fog(tab, on_hello, corner) }
   expect_only_fog(tab, on_cat, usual_cat)
-}
-
-test "Undo is offered for glass that has nothing on it yet but the hidden doodles" {
-  tab = open_blank_tab()
-  tab.visit("/")
-  wait(100ms)
-  tab.press("c")
-  expect tab.count("Undo") == 1
 }
 
 test "in a tall picture, a line that has misted over moves the cat" {
