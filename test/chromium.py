@@ -1,7 +1,7 @@
 """Drives the built page in Chromium, on the real clock, for the scripts beside this file.
 
-Page tests wait for the page after every step, and never take a canvas away from it. So what happens
-on a busy page, or when the graphics are reset, has to be tried from here.
+Page tests wait for the page after every step, never take a canvas away from it, and have no middle
+button. So a busy page, a reset of the graphics and that button have to be tried from here.
 """
 import base64
 import contextlib
@@ -18,6 +18,10 @@ import time
 
 # Nothing should take this many seconds, even on a slow machine.
 PATIENCE = 60
+
+# Each mouse button's bit among those that are held, and Control's among the keys.
+BUTTON_BITS = {"left": 1, "middle": 4}
+CONTROL = 2
 
 
 class Chromium:
@@ -154,7 +158,7 @@ class Tab:
         self.send("Runtime.evaluate", expression=loop)
         time.sleep(0.1)
 
-    def point(self, pointer, step, place, finger=0):
+    def point(self, pointer, step, place, finger=0, button="left", keys=0):
         """`pointer` is mouse, pen or touch, and `step` is down, move or up. It doesn't wait."""
         x, y = place
         send = functools.partial(self.send, timestamp=time.time())
@@ -165,15 +169,16 @@ class Tab:
         else:
             kind = {"down": "mousePressed", "move": "mouseMoved", "up": "mouseReleased"}[step]
             send("Input.dispatchMouseEvent", type=kind, x=x, y=y, pointerType=pointer,
-                 button="left", buttons=int(step != "up"), clickCount=int(step != "move"))
+                 button=button, buttons=0 if step == "up" else BUTTON_BITS[button],
+                 clickCount=int(step != "move"), modifiers=keys)
 
-    def draw(self, places, pointer="mouse", seconds=0):
+    def draw(self, places, pointer="mouse", seconds=0, **held):
         """Draws as a hand does, without waiting for the page."""
-        self.point(pointer, "down", places[0])
+        self.point(pointer, "down", places[0], **held)
         for place in places[1:]:
             time.sleep(seconds / (len(places) - 1))
-            self.point(pointer, "move", place)
-        self.point(pointer, "up", places[-1])
+            self.point(pointer, "move", place, **held)
+        self.point(pointer, "up", places[-1], **held)
 
     def link(self):
         """Presses Send's key, and returns what follows the link's `#`."""

@@ -1,6 +1,9 @@
 import test_tabs { BrowserTab, wait }
 
-import ./helpers { breathe, breathe_on, brightness, draw, link, open_car, resize_picture, shade_at }
+import ./helpers {
+  breathe, breathe_on, brightness, draw, link, message_address, open_car, open_with_heart,
+  resize_picture, shade_at, shows_heart,
+}
 
 with test_tabs
 
@@ -25,15 +28,6 @@ const on_cat: List<Probe> = [
 const usual_hello = Point(49.0, 161.0)
 const usual_cat = Point(465.0, 202.0)
 const top_left = Point(38.0, 18.0)
-
-// The usual places depend on the picture's size as the page opens.
-fn open_with_heart(width: Int = 640, height: Int = 440) -> BrowserTab {
-  tab = open_car()
-  resize_picture(tab, width, height)
-  tab.reload()
-  wait(3s)
-  tab
-}
 
 fn cross_hello(tab: BrowserTab) { draw(tab, [(40.0, 200.0), (220.0, 200.0)]) }
 
@@ -223,4 +217,24 @@ test "in a tall picture, a line that has misted over moves the cat" {
   expect_whole(tab, on_hello, Point(133.0, 107.0))
   expect_only_fog(tab, on_cat[..4], Point(66.0, 450.0))
   expect_whole(tab, on_cat, Point(238.0, 394.0))
+}
+
+test "Undo returns a heart that was cut short, which goes no further, and both doodles" {
+  set_time_limit(2m)
+  tab = open_car()
+  tab.reload()
+  wait(800ms)
+  if each(true, false) { tab.press("c") } else { tab.visit(message_address) }
+  wait(200ms)
+  expect not shows_heart(tab)
+  tab.click("Undo")
+  wait(4s)
+  expect shows_heart(tab) and tab.is_disabled("Take back")
+
+  // These are low on the heart's first half, and at the top of its second.
+  expect shade_at(tab, 276.0, 211.0).abs() < 10
+  expect shade_at(tab, 385.0, 128.0, across: 0.0, down: 14.0).abs() < 10
+  breathe(tab)
+  expect_whole(tab, on_hello, usual_hello)
+  expect_whole(tab, on_cat, usual_cat)
 }

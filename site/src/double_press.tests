@@ -1,6 +1,8 @@
 import test_tabs { BrowserTab, css, wait }
 
-import ./helpers { cross_link, draw, draw_cross, link, open_car, send }
+import ./helpers {
+  bar_link, cross_link, draw, draw_cross, is_clear, link, open_car, open_with_heart, send,
+}
 
 with test_tabs
 
@@ -72,6 +74,23 @@ test "only a press within half a second and 10 pixels is ignored, whatever it la
   } else {
     expect first_points(tab) == [(100.0, 150.0), (x + across, y + down + 100.0)]
   }
+}
+
+test "a third click on Undo is ignored too" {
+  set_time_limit(2m)
+  tab = open_with_heart()
+  draw_cross(tab)
+  for key in ["z", "c"] { tab.press(key) }
+  wait(300ms)
+  (x, y) = middle_of(tab, "Undo")
+  for _ in 0..3 {
+    press_at(tab, false, x, y)
+    wait(150ms)
+  }
+
+  expect not is_clear(tab, x, y) and link(tab) == bar_link
+  tab.press("y")
+  expect link(tab) == cross_link
 }
 
 test "a quick press draws after Undo by keyboard, and after a click on another button" {

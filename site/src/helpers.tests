@@ -22,6 +22,15 @@ pub fn open_car(address: Str = "/") -> BrowserTab {
   tab
 }
 
+// It reloads, since the doodles' usual places depend on the picture's size as the page opens.
+pub fn open_with_heart(width: Int = 640, height: Int = 440) -> BrowserTab {
+  tab = open_car()
+  resize_picture(tab, width, height)
+  tab.reload()
+  wait(3s)
+  tab
+}
+
 // Makes the canvas 640 by 440, however tall the dashboard is. A pixel is then one cell, and always
 // has the same lights behind it.
 pub fn fit_window(tab: BrowserTab, pixel_ratio: F64 = 1.0) {

@@ -1,8 +1,8 @@
 import test_tabs { css, wait }
 
 import ./helpers {
-  breathe, brightness, canvas, draw, draw_bar, is_clear, link, message_address, open_car, send,
-  shows_heart,
+  bar_link, breathe, brightness, canvas, draw, draw_bar, is_clear, link, message_address, open_car,
+  send, shows_heart,
 }
 import ./point { Point }
 import ./stroke { Stroke }
@@ -105,4 +105,14 @@ test "going to an address that isn't a message leaves the drawing alone" {
   expect tab.is_visible("This link's message can't be read. It may have been cut short.")
   expect is_clear(tab, 140.0, 50.0) and tab.count("Undo") == 0
   expect send(tab) == [[(100.0, 150.0), (180.0, 150.0)]]
+}
+
+test "a reply that's drawn on an unread message keeps its hint, and sends none of it" {
+  tab = open_car(message_address)
+  tab.click("Send as a secret")
+  expect tab.is_visible("Draw your secret first.") and tab.copied() is none
+  tab.click("Dismiss")
+  draw_bar(tab)
+  expect tab.texts(css(".hint p")) == ["Someone left you a message. Breathe on the glass."]
+  expect link(tab) == bar_link
 }

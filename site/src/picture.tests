@@ -1,8 +1,8 @@
 import test_tabs { wait }
 
 import ./helpers {
-  breathe, brightness, canvas, draw, draw_bar, fit_window, is_clear, link, open_car, resize_picture,
-  send, shade_at,
+  breathe, brightness, canvas, draw, draw_bar, fit_window, is_clear, link, open_car,
+  open_with_heart, resize_picture, send, shade_at,
 }
 
 with test_tabs
@@ -29,6 +29,19 @@ test "two fingers draw two lines, and an interrupted touch isn't joined to the n
   wait(200ms)
   expect [40.0, 60.0, 80.0].map(y => is_clear(tab, 115.0, y)) == [true, false, true]
   expect not is_clear(tab, 165.0, 40.0) and is_clear(tab, 200.0, 40.0)
+}
+
+test "a finger that's held still leaves a clear dot, and no breath" {
+  set_time_limit(2m)
+  tab = open_with_heart()
+  around = [(115.0, 50.0), (165.0, 50.0), (140.0, 30.0)]
+  resting = around.map(((x, y)) => brightness(tab, x, y))
+  tab.finger_down(canvas(), 140.0, 50.0)
+  wait(2s)
+  tab.finger_up()
+  wait(1s)
+  for i, (x, y) in around { expect (brightness(tab, x, y) - resting[i]).abs() < 6 }
+  expect is_clear(tab, 140.0, 50.0) and link(tab) == "AAABRTFW"
 }
 
 test "a drawing survives turning the screen on its side and back" {

@@ -2,8 +2,9 @@
 import test_tabs { BrowserTab, wait }
 
 import ./helpers {
-  bar_link, breathe, brightness, canvas, cross_link, draw, draw_cross, fit_window, is_clear, link,
-  message_address, open_car, resize_picture, send, shade_at, shows_heart,
+  bar_link, breathe, brightness, canvas, cross_link, draw, draw_bar, draw_cross, fit_window,
+  is_clear, link, message_address, open_car, open_with_heart, resize_picture, send, shade_at,
+  shows_heart,
 }
 
 with test_tabs
@@ -194,4 +195,34 @@ test "opening a link leaves nothing to take back or put back, and Undo returns b
   for _ in 0..2 { tab.press("z") }
   wait(200ms)
   expect is_fog(tab, 140.0, 50.0) and is_fog(tab, 140.0, 28.0)
+}
+
+test "a message that the palm's ghost has hidden shows again when that's taken back" {
+  set_time_limit(2m)
+  tab = open_car(message_address)
+  tab.click("Palm")
+  draw(tab, [(270.0, 160.0), (270.0, 280.0)])
+  breathe(tab)
+  wait(1s)
+  expect shade_at(tab, 270.0, 200.0, across: 15.0).abs() < 12
+  tab.press("z")
+  wait(200ms)
+
+  // A light shines through the line here, so it's less dark than elsewhere.
+  for x in [255.0, 285.0] {
+    expect brightness(tab, x, 200.0) - brightness(tab, 270.0, 200.0) > 18
+  }
+}
+
+test "a stroke that's taken back has no ghost, and is put back clear after a breath" {
+  set_time_limit(2m)
+  tab = open_with_heart()
+  draw_bar(tab)
+  tab.press("z")
+  breathe(tab)
+  wait(1s)
+  expect shade_at(tab, 140.0, 50.0, across: 0.0, down: 13.0).abs() < 12
+  tab.press("y")
+  wait(200ms)
+  expect is_clear(tab, 140.0, 50.0) and link(tab) == bar_link
 }

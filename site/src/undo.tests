@@ -1,6 +1,6 @@
 import test_tabs { open_blank_tab, wait }
 
-import ./helpers { canvas, draw, draw_bar, is_clear, open_car }
+import ./helpers { canvas, draw, draw_bar, is_clear, open_car, open_with_heart }
 
 with test_tabs
 
@@ -47,4 +47,19 @@ test "Undo is offered for glass that has nothing on it yet but the hidden doodle
   wait(100ms)
   tab.press("c")
   expect tab.count("Undo") == 1
+}
+
+test "Undo is still offered after five seconds, and after seven nothing brings the drawing back" {
+  set_time_limit(2m)
+  tab = open_with_heart()
+  draw_bar(tab)
+  tab.press("c")
+  wait(5s)
+  expect tab.count("Undo") == 1
+  wait(2s)
+  expect tab.count("Undo") == 0
+  for key in ["f8", "enter", "y"] { tab.press(key) }
+  wait(200ms)
+  tab.click("Send as a secret")
+  expect not is_clear(tab, 140.0, 50.0) and tab.is_visible("Draw your secret first.")
 }
