@@ -49,10 +49,12 @@ claim never uses Inside.hide_doodles except [opening.doodle]
 claim never uses Glass.leave_doodle except [Inside.bring_out_doodles]
 claim never uses Inside.bring_out_doodles except [car.exhale]
 
-// Only these draw or add to a link. The first two claim that it's all in the picture, and Put back
-// only repeats what they drew.
-claim never uses Finger.press except [car.press, car.drag, car.put_back]
-claim never uses Finger.drag except [car.drag, car.put_back]
+// Only these draw or add to a link. `press` and `drag` claim that it's all in the picture, Put back
+// only repeats what they drew, and the heart is the opening's alone.
+claim never uses Finger.press except [car.press, car.drag, car.put_back, car.press_for_heart]
+claim never uses Finger.drag except [car.drag, car.put_back, car.drag_for_heart]
+claim never uses car.press_for_heart except [opening.doodle]
+claim never uses car.drag_for_heart except [opening.doodle]
 claim never uses Sketch.put_back except [car.put_back]
 claim never uses Sketch.start except [car.press, car.drag]
 claim never uses Sketch.extend except [car.drag]

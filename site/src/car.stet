@@ -7,16 +7,15 @@ import ./finger { Tip }
 import ./frame { Frame }
 import ./inside { Inside }
 import ./point { Point }
-import ./sketch { Sketch, growth_adds_up }
+import ./sketch { Sketch }
 import ./undo { Displaced }
 import ./windshield { Windshield, ticked_alone }
 import ./wipers { Speed }
 
 const puff_reach = 80.0
 
-// The page draws its opening picture with this finger, whole even if the window hides some of it.
-// No pointer has its id.
-pub const unseen_finger = -2
+// No pointer has this id.
+const heart_finger = -2
 
 // What the visitor might try next.
 pub table Hint | words: Str {
@@ -63,15 +62,37 @@ pub fn hide_doodles() {
   @windshield.inside.hide_doodles(@frame)
 }
 
+// These three draw the opening's heart. It's drawn whole, even if the window hides some of it, and
+// is in no link.
+pub fn press_for_heart(at: Point) {
+  claim @windshield.inside.still_shows(old @windshield.inside) and identical(@sketch, old @sketch)
+  claim @windshield.inside.water() == old @windshield.inside.water()
+
+  @windshield.inside.press(heart_finger, :finger, at)
+}
+
+pub fn drag_for_heart(to: Point) {
+  claim @windshield.inside.still_shows(old @windshield.inside) and identical(@sketch, old @sketch)
+  claim @windshield.inside.water() == old @windshield.inside.water()
+
+  @windshield.inside.drag(heart_finger, to)
+}
+
+pub fn lift_for_heart() {
+  claim @windshield.inside.still_shows(old @windshield.inside) and identical(@sketch, old @sketch)
+  claim @windshield.inside.water() == old @windshield.inside.water()
+
+  @windshield.inside.lift(heart_finger)
+}
+
 pub fn press(id: Int, at: Point) {
   claim @windshield.inside.still_shows(old @windshield.inside)
   claim @windshield.inside.water() == old @windshield.inside.water()
 
   // A visitor's finger touches the glass, and adds to the link, only in the picture.
-  claim before Inside.press(_, _, _, place, _) { id == unseen_finger or (old @frame).shows(place) }
+  claim before Inside.press(_, _, _, place, _) { (old @frame).shows(place) }
   claim @sketch.has_grown_within(@frame, old @sketch)
 
-  if id == unseen_finger { return @windshield.inside.press(id, :finger, at) }
   lift(id)
   @held[id] = Pointer { tip: @tip, at }
   if @frame.shows(at) { start_stroke(id, @tip, at) }
@@ -83,30 +104,17 @@ pub fn drag(id: Int, to: Point) {
 
   // That goes for every move too, wherever the pointer is.
   claim before Inside.press(_, _, _, place, _) { (old @frame).shows(place) }
-  claim before Inside.drag(_, _, place) { id == unseen_finger or (old @frame).shows(place) }
+  claim before Inside.drag(_, _, place) { (old @frame).shows(place) }
   claim @sketch.has_grown_within(@frame, old @sketch)
 
   // A held pointer's finger ends up on the glass just when the pointer is in the picture.
-  claim if id != unseen_finger and old @held.has(id) { is_touching(id) == @frame.shows(to) }
+  claim if old @held.has(id) { is_touching(id) == @frame.shows(to) }
 
-  if id == unseen_finger { return @windshield.inside.drag(id, to) }
-  pointer = @held.get(id) else return
-  @held[id] = Pointer { ..pointer, at: to }
-
-  // Resizing may have hidden the pointer's last place, or uncovered one where it drew nothing.
-  if not @frame.shows(pointer.at) { slip_off(id) }
-  from = if @frame.shows(pointer.at) and not is_touching(id) { to } else { pointer.at }
-
-  start = @frame.first_shown(from, to) else return
-  end = @frame.first_shown(to, start) else panic("the start is in the picture")
-  is_leaving = not @frame.shows(to)
+  pointer = move_pointer(id, to) else return
+  from = allow_for_resizing(id, pointer.at, to)
+  (start, end) = @frame.part_shown(from, to) else return
   if not is_touching(id) { start_stroke(id, pointer.tip, start) }
-  spec started = @sketch
-  prove started.has_grown_within(@frame, old @sketch)
-  @windshield.inside.drag(id, end)
-  @sketch.extend(id, end, is_leaving)
-  proof growth_adds_up(@frame, old @sketch, started, @sketch)
-  if is_leaving { slip_off(id) }
+  extend_stroke(id, end, not @frame.shows(to))
 }
 
 pub fn lift(id: Int) {
@@ -120,13 +128,32 @@ pub fn lift(id: Int) {
 
 fn is_touching(id: Int) -> Bool { @windshield.inside.fingers.has(id) }
 
+// Returns the pointer as it was before, or none if it isn't held.
+fn move_pointer(id: Int, to: Point) -> Pointer? {
+  pointer = try @held.get(id)
+  @held[id] = Pointer { ..pointer, at: to }
+  pointer
+}
+
+// Returns where a move's line begins. Resizing may have hidden the pointer's last place, and then
+// its finger leaves the glass. Or it may have uncovered one where the pointer drew nothing.
+fn allow_for_resizing(id: Int, last: Point, to: Point) -> Point {
+  if not @frame.shows(last) { @windshield.inside.slip_off(id) }
+  if @frame.shows(last) and not is_touching(id) { to } else { last }
+}
+
+// The glass and the sketch are given each of the visitor's moves together, by these two.
 fn start_stroke(id: Int, with_tip: Tip, at: Point) {
   stroke = @sketch.start(id, with_tip, at)
   @windshield.inside.press(id, with_tip, at, stroke: stroke)
   if @hint == Hint.draw { @hint = :breathe }
 }
 
-fn slip_off(id: Int) { @windshield.inside.slip_off(id) }
+fn extend_stroke(id: Int, to: Point, is_leaving: Bool) {
+  @windshield.inside.drag(id, to)
+  @sketch.extend(id, to, is_leaving)
+  if is_leaving { @windshield.inside.slip_off(id) }
+}
 
 pub fn take_back() {
   // The latest stroke leaves the link and the glass together, and no pointer goes on drawing.

@@ -25,6 +25,15 @@ pub fn Frame.shows(self, point: Point) -> Bool {
   first.x <= point.x <= last.x and first.y <= point.y <= last.y
 }
 
+// Returns the ends of the part of a straight line that's in the picture, if any of it is.
+pub fn Frame.part_shown(self, from: Point, to: Point) -> (Point, Point)? {
+  claim if result is some((start, end)) { @shows(start) and @shows(end) } else { not @shows(to) }
+
+  start = try @first_shown(from, to)
+  end = @first_shown(to, start) else panic("the start is in the picture")
+  (start, end)
+}
+
 // Going straight from `from` to `to`, returns the first point that's in the picture, if any is.
 pub fn Frame.first_shown(self, from: Point, to: Point) -> Point? {
   claim if result is some(point) { @shows(point) } else { not @shows(from) and not @shows(to) }

@@ -1,7 +1,7 @@
 // What happens by itself when the page opens.
 import widgets/toasts
 
-import ./car { unseen_finger }
+import ./car
 import ./doodles
 import ./drawing { Drawing }
 import ./message
@@ -39,12 +39,12 @@ pub fn doodle() {
   car.hide_doodles()
   for stroke in doodles.heart() {
     await sleep(300ms)
-    car.press(unseen_finger, stroke.points[0])
+    car.press_for_heart(stroke.points[0])
     for point in stroke.path(5.0) {
       await sleep(16ms)
-      car.drag(unseen_finger, point)
+      car.drag_for_heart(point)
     }
 
-    car.lift(unseen_finger)
+    car.lift_for_heart()
   }
 }

@@ -54,18 +54,14 @@ pub spec fn Sketch.has_the_strokes_of(self, other: Sketch) -> Bool {
 pub spec fn Sketch.has_grown_within(self, frame: Frame, earlier: Sketch) -> Bool {
   opaque
 
+  claim if identical(self, earlier) { result }
+
   (lines, before) = (@lines(), earlier.lines())
   lines.size >= before.size and every i, line in lines {
     kept = if i < before.size { before[i].points.size } else { 0 }
     line.points.size >= kept and every j, point in line.points {
       if j < kept { identical(point, before[i].points[j]) } else { frame.shows(point) }
     }
-  }
-}
-
-pub proof fn growth_adds_up(frame: Frame, first: Sketch, second: Sketch, third: Sketch) {
-  claim if second.has_grown_within(frame, first) and third.has_grown_within(frame, second) {
-    third.has_grown_within(frame, first)
   }
 }
 
@@ -93,6 +89,15 @@ pub fn Sketch.start(edit self, id: Int, tip: Tip, at: Point) -> Int {
 pub fn Sketch.extend(edit self, id: Int, to: Point, is_leaving: Bool) {
   claim every frame: Frame {
     if frame.shows(to) { @has_grown_within(frame, old self) }
+  }
+
+  // That adds to any growth that came before it, as when a move both starts a part and extends it.
+  claim every frame: Frame {
+    every earlier: Sketch {
+      if frame.shows(to) and (old self).has_grown_within(frame, earlier) {
+        @has_grown_within(frame, earlier)
+      }
+    }
   }
 
   index = @unfinished.get(id) else return
