@@ -45,7 +45,7 @@ claim never uses Pane.smear except [Glass.rub, Glass.leave_ghost, Glass.leave_do
 claim never uses History.rewrite except [erasing.erase]
 
 // Only the page's first glass has doodles, and only a breath brings them out.
-claim never uses Inside.hide_doodles except [opening.doodle]
+claim never uses Inside.hide_doodles except [opening.play]
 claim never uses Glass.leave_doodle except [Inside.bring_out_doodles]
 claim never uses Inside.bring_out_doodles except [car.exhale]
 
@@ -53,8 +53,8 @@ claim never uses Inside.bring_out_doodles except [car.exhale]
 // only repeats what they drew, and the heart is the opening's alone.
 claim never uses Finger.press except [car.press, car.drag, car.put_back, car.press_for_heart]
 claim never uses Finger.drag except [car.drag, car.put_back, car.drag_for_heart]
-claim never uses car.press_for_heart except [opening.doodle]
-claim never uses car.drag_for_heart except [opening.doodle]
+claim never uses car.press_for_heart except [opening.draw_heart]
+claim never uses car.drag_for_heart except [opening.draw_heart]
 claim never uses Sketch.put_back except [car.put_back]
 claim never uses Sketch.start except [car.press, car.drag]
 claim never uses Sketch.extend except [car.drag]
@@ -65,10 +65,10 @@ task read_link {
   await opening.read_link(router.fragment())
 }
 
-task doodle {
-  run while not car.has_been_cleaned
+task play_opening {
+  run while not car.is_opening_stopped
 
-  await opening.doodle()
+  await opening.play()
 }
 
 view Page() {

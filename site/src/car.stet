@@ -33,9 +33,11 @@ pub var frame = Frame.fitting(1.0, 1.0)
 pub var is_framed = false
 pub var windshield = first_windshield()
 pub var sketch = Sketch()
-pub var has_been_cleaned = false
 pub var tip = Tip.finger
 pub var hint: Hint? = :draw
+
+// Replacing the glass stops the opening for good, even if Undo then brings that glass back.
+pub var is_opening_stopped = false
 
 pub live wiper_speed = @windshield.outside.wipers.speed
 pub live can_take_back = @sketch.kept > 0
@@ -212,7 +214,7 @@ pub fn swap(take drawing: Drawing) -> Displaced {
 
   earlier.lift_fingers()
   @held = Map()
-  @has_been_cleaned = true
+  @is_opening_stopped = true
   if earlier.is_unread_message { @hint = none }
   if drawing.is_unread_message { @hint = :message }
   Displaced(earlier)

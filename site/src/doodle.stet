@@ -28,28 +28,28 @@ pub fn Doodle.new(lines: [List<Point>]) -> Doodle {
   Doodle { usual, area: usual, hidden }
 }
 
-// Returns the dabs that a breath brings out. It keeps clear of the visitor's `drawing`, and of
+// Returns the dabs that a breath brings out. It keeps clear of the visitor's `touches`, and of
 // what's `reserved` too if it has to move.
 pub fn Doodle.come_out(
   edit self,
   breath: Breath,
   frame: Frame,
-  drawing: [Obstacle],
+  touches: [Obstacle],
   reserved: [Obstacle],
 ) -> List<Point> {
-  spec is_in_the_way = any obstacle in drawing { not obstacle.is_clear_of(old @area) }
+  spec is_in_the_way = any obstacle in touches { not obstacle.is_clear_of(old @area) }
 
-  // What comes out is in a rectangle that's clear of the drawing. Until then, nothing is settled.
+  // What comes out is in a rectangle that's clear of those touches. Until then, nothing is settled.
   claim every dab in result { not @area.leaves_out(dab) }
   claim if result.is_empty() {
     identical(self, old self)
   } else {
-    @hidden.is_empty() and every obstacle in drawing { obstacle.is_clear_of(@area) }
+    @hidden.is_empty() and every obstacle in touches { obstacle.is_clear_of(@area) }
   }
 
   // It moves only if it has to, only before it has come out, and only to a place that fits.
   claim identical(@area, old @area)
-    or (is_in_the_way and old @hidden.size > 0 and room.fits(@area, drawing + reserved, frame))
+    or (is_in_the_way and old @hidden.size > 0 and room.fits(@area, touches + reserved, frame))
 
   // No dab is lost, and the breath reaches every one. With nothing in the way, that's all it takes.
   claim result.size + @hidden.size == old @hidden.size
@@ -60,8 +60,8 @@ pub fn Doodle.come_out(
 
   if @hidden.is_empty() { return [] }
   var area = @area, dabs = @hidden
-  if not drawing.all(obstacle => obstacle.is_clear_of(area)) {
-    step = room.find(area, drawing + reserved, frame) else return []
+  if not touches.all(obstacle => obstacle.is_clear_of(area)) {
+    step = room.find(area, touches + reserved, frame) else return []
     prove every dab in dabs { not area.shifted(step).leaves_out(dab + step) } by {
       shifting_keeps_inside(area, dab, step)
     }

@@ -1,6 +1,7 @@
-import ./doodles
 import ./frame { glass_side }
+import ./heart
 import ./inside { Inside, draw, run_for }
+import ./passenger
 
 const wide = Frame.fitting(640.0, 440.0)
 const tall = Frame.fitting(440.0, 640.0)
@@ -22,7 +23,7 @@ fn dabs(inside: Inside) -> List<Point> {
 }
 
 fn usual_dabs(frame: Frame) -> List<Point> {
-  doodles.left_behind(frame).flat_map(doodle => doodle.hidden)
+  passenger.doodles(frame).flat_map(doodle => doodle.hidden)
 }
 
 fn sides(area: Rect) -> List<F64> {
@@ -182,7 +183,7 @@ test "whatever I draw, no doodle comes out across it, and each is whole or left 
     left_to_check.remove_range(0, before[i].hidden.size)
     if step.length() == 0.0 { continue }
     expect before[i].hidden != [] and room.within_car_frame(frame).holds(doodle.area)
-    expect clearance(strokes, doodle.area) > 8.4 and clearance(doodles.heart(), doodle.area) >= 10.0
+    expect clearance(strokes, doodle.area) > 8.4 and clearance(heart.strokes(), doodle.area) >= 10.0
     for other in [doodle.usual, inside.doodles[1 - i].area, room.around_mirror(frame)] {
       expect other.distance_to(doodle.area) >= 10.0
     }

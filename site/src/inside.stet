@@ -3,12 +3,13 @@ import ./bead { Bead }
 import ./beads { Beads, has_bead_at, has_dried_up, has_merged_at }
 import ./breath { Breath }
 import ./doodle { Doodle, dab_radius }
-import ./doodles
 import ./erasing
 import ./finger { Finger, Tip }
 import ./frame { Frame }
 import ./glass { Glass }
+import ./heart
 import ./pane { Side, ticks_per_turn }
+import ./passenger
 import ./point { Point }
 import ./rect { Rect }
 import ./room { Obstacle }
@@ -112,7 +113,7 @@ pub fn Inside.leave_ghosts(edit self, strokes: [Stroke]) {
 pub fn Inside.hide_doodles(edit self, frame: Frame) {
   claim identical(@glass, old @glass)
 
-  @doodles = doodles.left_behind(frame)
+  @doodles = passenger.doodles(frame)
 }
 
 spec fn Inside.hidden_dabs(self) -> Int { @doodles.sum(doodle => doodle.hidden.size) }
@@ -135,14 +136,14 @@ pub fn Inside.bring_out_doodles(edit self, breath: Breath, frame: Frame) {
   claim identical(@glass.beads, old @glass.beads) and identical(@fingers, old @fingers)
 
   if @doodles.all(doodle => doodle.hidden.is_empty()) { return }
-  drawing = @glass.history.marks()
+  touches = @glass.history.marks()
     .filter(mark => mark.is_by_visitor())
     .map(mark => Obstacle.disc(mark.center, mark.radius))
   for i in 0..@doodles.size {
     // A usual place stays empty, since its doodle may yet come out there after a Take back.
-    taken = @doodles.flat_map(doodle => [doodle.usual, doodle.area]) + [doodles.around_heart()]
+    taken = @doodles.flat_map(doodle => [doodle.usual, doodle.area]) + [heart.area()]
     reserved = taken.map(core => Obstacle { core })
-    for dab in @doodles[i].come_out(breath, frame, drawing, reserved) {
+    for dab in @doodles[i].come_out(breath, frame, touches, reserved) {
       @glass.leave_doodle(dab, dab_radius)
     }
   }

@@ -2,8 +2,8 @@
 import widgets/toasts
 
 import ./car
-import ./doodles
 import ./drawing { Drawing }
+import ./heart
 import ./message
 import ./undo { Displaced }
 
@@ -34,10 +34,14 @@ fn open_message(fragment: Str) -> Displaced? {
   car.swap(Drawing.of_message(message.fitted(strokes, car.frame)))
 }
 
-pub fn doodle() {
+pub fn play() {
   await until car.is_framed
   car.hide_doodles()
-  for stroke in doodles.heart() {
+  await draw_heart()
+}
+
+fn draw_heart() {
+  for stroke in heart.strokes() {
     await sleep(300ms)
     car.press_for_heart(stroke.points[0])
     for point in stroke.path(5.0) {
