@@ -141,7 +141,7 @@ fn breathe_beside(edit inside: Inside, breath: Breath, frame: Frame, strokes: [S
   }
 
   for cell in strokes.flat_map(stroke => stroke.path(1.0)).map(at => pane.cell_at(at)) {
-    expect pane.smudge[cell] == earlier.smudge[cell] and pane.mist[cell] == earlier.mist[cell]
+    expect pane.oil[cell] == earlier.oil[cell] and pane.mist[cell] == earlier.mist[cell]
   }
 }
 

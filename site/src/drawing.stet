@@ -22,7 +22,7 @@ pub fn Drawing.of_message(strokes: [Stroke]) -> Drawing {
 pub fn Drawing.is_blank(self) -> Bool {
   @sketch.drawn == 0
     and @inside.doodles.is_empty()
-    and @inside.glass.pane.smudge.all(smudge => smudge == 0)
+    and @inside.glass.pane.oil.all(oil => oil == 0)
 }
 
 pub fn Drawing.lift_fingers(edit self) {

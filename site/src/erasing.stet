@@ -29,8 +29,8 @@ pub fn erase(edit glass: Glass, stroke: Int) {
   // cell is either like that too, or keeps the oil that it had.
   claim every row in 0..glass.pane.side {
     every column in 0..glass.pane.side {
-      is_ghost_of(glass.pane.smudge_at(column, row), glass.history.marks(), column, row)
-        or (glass.pane.smudge_at(column, row) == (old glass.pane).smudge_at(column, row)
+      is_ghost_of(glass.pane.oil_at(column, row), glass.history.marks(), column, row)
+        or (glass.pane.oil_at(column, row) == (old glass.pane).oil_at(column, row)
           and every mark in earlier { not mark.is_of(stroke) or mark.oil_at(column, row) == 0 })
     }
   }
@@ -83,8 +83,8 @@ fn work_out_again(edit pane: Pane, stencil: Stencil, area: Patch, marks: [Mark],
   require stencil.side == pane.side, area.right <= pane.side, area.bottom <= pane.side
   claim pane.side == old pane.side and every row in 0..pane.side {
     every column in 0..pane.side {
-      (area.has(column, row) and is_ghost_of(pane.smudge_at(column, row), marks, column, row))
-        or (pane.smudge_at(column, row) == (old pane).smudge_at(column, row)
+      (area.has(column, row) and is_ghost_of(pane.oil_at(column, row), marks, column, row))
+        or (pane.oil_at(column, row) == (old pane).oil_at(column, row)
           and not (area.has(column, row) and stencil.has(column, row)))
     }
   }
@@ -106,9 +106,9 @@ fn work_out_again(edit pane: Pane, stencil: Stencil, area: Patch, marks: [Mark],
       invariant pane.side == old pane.side and every row in 0..pane.side {
         every column in 0..pane.side {
           if any earlier in runs[..done] { earlier.has(column, row) } {
-            is_ghost_of(pane.smudge_at(column, row), near, column, row)
+            is_ghost_of(pane.oil_at(column, row), near, column, row)
           } else {
-            pane.smudge_at(column, row) == (old pane).smudge_at(column, row)
+            pane.oil_at(column, row) == (old pane).oil_at(column, row)
           }
         }
       }

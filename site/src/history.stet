@@ -1,6 +1,6 @@
 // All that has touched the glass, in order. From it, any part of the glass can be worked out again
 // as it would be without one stroke.
-import ./pane { Patch, coverage, faintest_smudge }
+import ./pane { Patch, coverage, faintest_oil }
 import ./point { Point }
 
 // After four minutes, the mist shows nothing of a breath or a drip.
@@ -39,10 +39,10 @@ pub spec fn Mark.oil_at(self, column: Int, row: Int) -> u8 {
   }
 }
 
-// A cell's smudge has the ghost of every one of these marks, and of nothing else.
-pub spec fn is_ghost_of(smudge: u8, marks: [Mark], column: Int, row: Int) -> Bool {
-  (every mark in marks { smudge >= min(mark.oil_at(column, row), faintest_smudge) })
-    and (smudge == 0 or any mark in marks { smudge <= mark.oil_at(column, row) })
+// A cell's oil has the ghost of every one of these marks, and of nothing else.
+pub spec fn is_ghost_of(oil: u8, marks: [Mark], column: Int, row: Int) -> Bool {
+  (every mark in marks { oil >= min(mark.oil_at(column, row), faintest_oil) })
+    and (oil == 0 or any mark in marks { oil <= mark.oil_at(column, row) })
 }
 
 pub type History {

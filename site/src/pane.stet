@@ -7,13 +7,13 @@ import ./strip { Strip }
 // Left alone, every cell comes back to this much mist. Only breath makes it thicker.
 pub const resting_mist: u8 = 160
 
-// A smudge fades to this level as it ages, and then stays.
-pub const faintest_smudge: u8 = 130
+// Oil fades to this level as it ages, and then stays.
+pub const faintest_oil: u8 = 130
 
 // The glass changes too slowly to need airing at every tick, so its rows take turns.
 pub const ticks_per_turn = 16
 
-// It takes this many turns for a unit of mist to come back, and for a unit of smudge to fade.
+// It takes this many turns for a unit of mist to come back, and for a unit of oil to fade.
 pub const turns_to_mist = 5
 pub const turns_to_fade = 12
 
@@ -26,17 +26,17 @@ pub type Pane {
   // How lately a finger or a drip has passed. Wet glass has less grip.
   pub readonly wetness: List<u8>,
   // The oil that fingers leave. It can't be seen, but it holds less breath than clean glass does.
-  pub readonly smudge: List<u8>,
+  pub readonly oil: List<u8>,
   // The specks and scratches that beads catch on.
   roughness: List<u8>,
 }
-  claim @smudge.size == @side * @side
+  claim @oil.size == @side * @side
 
   // Only taking back a stroke can remove a ghost.
   claim every method except [restore] { @has_the_ghosts_of(old self) }
 
   // Only a finger adds oil, and only time fades it. Drips and breath leave it just as it was.
-  claim every method except [smear, air_row, restore] { @smudge == old @smudge }
+  claim every method except [smear, air_row, restore] { @oil == old @oil }
 
 pub fn Pane.new(side: Side) -> Pane {
   cells = side * side
@@ -44,7 +44,7 @@ pub fn Pane.new(side: Side) -> Pane {
     side,
     mist: List.filled(cells, resting_mist),
     wetness: List.filled(cells, u8(0)),
-    smudge: List.filled(cells, u8(0)),
+    oil: List.filled(cells, u8(0)),
     roughness: List.filled_by(
       cells,
       cell => level(noise.smooth(F64(cell % side) / 7.0, F64(cell / side) / 9.0)),
@@ -54,18 +54,18 @@ pub fn Pane.new(side: Side) -> Pane {
 
 pub spec fn Pane.water(self) -> Int { @mist.sum(mist => Int(mist)) }
 
-// Every smudge is still there, though a fresh one may have faded.
+// All the oil is still there, though fresh oil may have faded.
 pub spec fn Pane.has_the_ghosts_of(self, earlier: Pane) -> Bool {
   @side == earlier.side
-    and @smudge.size == earlier.smudge.size
-    and every cell, smudge in earlier.smudge { @smudge[cell] >= min(smudge, faintest_smudge) }
+    and @oil.size == earlier.oil.size
+    and every cell, oil in earlier.oil { @oil[cell] >= min(oil, faintest_oil) }
 }
 
 pub spec fn Pane.is_as_clear_as(self, earlier: Pane) -> Bool {
   @mist.size == earlier.mist.size and every cell, mist in earlier.mist { @mist[cell] <= mist }
 }
 
-pub spec fn Pane.smudge_at(self, column: Int, row: Int) -> u8 { @smudge[row * @side + column] }
+pub spec fn Pane.oil_at(self, column: Int, row: Int) -> u8 { @oil[row * @side + column] }
 
 // Returns the index of the cell that's nearest to a point.
 pub fn Pane.cell_at(self, point: Point) -> Int {
@@ -132,7 +132,7 @@ pub fn Pane.smear(edit self, center: Point, radius: F64, age: Int = 0) {
     fading = fading_before(age, row)
     for column in patch.left..patch.right {
       cell = row * @side + column
-      @smudge[cell] = max(@smudge[cell], faded(coverage(center, radius, column, row), fading))
+      @oil[cell] = max(@oil[cell], faded(coverage(center, radius, column, row), fading))
     }
   }
 }
@@ -142,14 +142,12 @@ pub fn turns_before(tick: Int, row: u16) -> Int {
   (tick - row % ticks_per_turn).ceil_div(ticks_per_turn)
 }
 
-// Returns how many of those have faded its smudges.
+// Returns how many of those have faded its oil.
 pub fn fading_before(tick: Int, row: u16) -> Size {
   turns_before(tick, row).ceil_div(turns_to_fade)
 }
 
-pub fn faded(smudge: u8, fading: Size) -> u8 {
-  u8(max(smudge - fading, min(smudge, faintest_smudge)))
-}
+pub fn faded(oil: u8, fading: Size) -> u8 { u8(max(oil - fading, min(oil, faintest_oil))) }
 
 // Breath never thins the mist, so oil that's left under an earlier one needs this to show at all.
 pub fn Pane.shed_breath(edit self, center: Point, radius: F64) {
@@ -158,17 +156,17 @@ pub fn Pane.shed_breath(edit self, center: Point, radius: F64) {
   patch = patch_around(center, radius, @side)
   for row in patch.top..patch.bottom {
     (start, end) = (row * @side + patch.left, row * @side + patch.right)
-    shed_row(edit @mist[start..end], @smudge[start..end])
+    shed_row(edit @mist[start..end], @oil[start..end])
   }
 }
 
 // Takes off the breath that the glass wouldn't have held, if it had been as oily as it is now.
-pub fn shed_row(edit mist: [u8], smudge: [u8]) {
-  require mist.size == smudge.size
+pub fn shed_row(edit mist: [u8], oil: [u8]) {
+  require mist.size == oil.size
   claim every i, before in old mist { min(before, resting_mist) <= mist[i] <= before }
 
   for i in 0..mist.size {
-    mist[i] = min(mist[i], max(breath_held(smudge[i]), resting_mist))
+    mist[i] = min(mist[i], max(breath_held(oil[i]), resting_mist))
   }
 }
 
@@ -176,9 +174,7 @@ pub fn shed_row(edit mist: [u8], smudge: [u8]) {
 pub fn Pane.fog(edit self, center: Point, radius: F64) {
   // No amount of breath whites out a ghost.
   claim every cell, before in old @mist {
-    if @smudge.get(cell) is some(smudge) and smudge >= faintest_smudge {
-      @mist[cell] <= max(before, 190)
-    }
+    if @oil.get(cell) is some(oil) and oil >= faintest_oil { @mist[cell] <= max(before, 190) }
   }
 
   patch = patch_around(center, radius, @side)
@@ -186,7 +182,7 @@ pub fn Pane.fog(edit self, center: Point, radius: F64) {
     (start, end) = (row * @side + patch.left, row * @side + patch.right)
     fog_row(
       edit @mist[start..end],
-      @smudge[start..end],
+      @oil[start..end],
       Point(F64(patch.left), F64(row)) - center,
       radius,
     )
@@ -194,15 +190,15 @@ pub fn Pane.fog(edit self, center: Point, radius: F64) {
 }
 
 // `first` is where the row's first cell is, measured from the center of the breath.
-pub fn fog_row(edit mist: [u8], smudge: [u8], first: Point, radius: F64) {
-  require mist.size == smudge.size
+pub fn fog_row(edit mist: [u8], oil: [u8], first: Point, radius: F64) {
+  require mist.size == oil.size
 
   // Breath never thins the mist, or thickens it past what the glass there can hold.
-  claim every i, before in old mist { before <= mist[i] <= max(before, breath_held(smudge[i])) }
+  claim every i, before in old mist { before <= mist[i] <= max(before, breath_held(oil[i])) }
 
   falloff = 1.0 / (radius * radius)
   for i in 0..mist.size {
-    room = Int(breath_held(smudge[i])) - Int(mist[i])
+    room = Int(breath_held(oil[i])) - Int(mist[i])
     across = first.x + F64(i)
     strength = 0.3 - 0.3 * (across * across + first.y * first.y) * falloff
     gain = F64(room) * (if strength < 0.11 { strength } else { 0.11 }) + 0.5
@@ -211,45 +207,45 @@ pub fn fog_row(edit mist: [u8], smudge: [u8], first: Point, radius: F64) {
 }
 
 // Returns the thickest mist that breath can leave on a cell. This is what makes ghosts.
-fn breath_held(smudge: u8) -> u8 {
-  claim if smudge >= faintest_smudge { result <= 190 } else if smudge == 0 { result == 255 }
+fn breath_held(oil: u8) -> u8 {
+  claim if oil >= faintest_oil { result <= 190 } else if oil == 0 { result == 255 }
 
-  255 - smudge / 2
+  255 - oil / 2
 }
 
 // Lets a row dry a little, and moves its mist toward the resting level. `turn` counts the row's
 // earlier turns, since the slower changes skip most of them.
 pub fn Pane.air_row(edit self, row: Int, turn: Int) {
   // No ghost is ever lost to time.
-  claim every cell, smudge in old @smudge { @smudge[cell] >= min(smudge, faintest_smudge) }
+  claim every cell, oil in old @oil { @oil[cell] >= min(oil, faintest_oil) }
 
-  (mist_returns, smudge_fades) = (turn % turns_to_mist == 0, turn % turns_to_fade == 0)
+  (mist_returns, oil_fades) = (turn % turns_to_mist == 0, turn % turns_to_fade == 0)
   for cell in row * @side..(row + 1) * @side {
     if @wetness[cell] > 0 { @wetness[cell] -= 1 }
     if @mist[cell] > resting_mist { @mist[cell] -= 1 }
     if mist_returns and @mist[cell] < resting_mist { @mist[cell] += 1 }
-    if smudge_fades and @smudge[cell] > faintest_smudge { @smudge[cell] -= 1 }
+    if oil_fades and @oil[cell] > faintest_oil { @oil[cell] -= 1 }
   }
 }
 
 pub fn Pane.restore(edit self, strip: Strip) {
-  require strip.row < @side and strip.left + strip.smudge.size <= @side
+  require strip.row < @side and strip.left + strip.oil.size <= @side
   claim @side == old @side and every row in 0..@side {
     every column in 0..@side {
-      @smudge[row * @side + column]
-        == if row == strip.row and 0 <= column - strip.left < strip.smudge.size {
-          strip.smudge[column - strip.left]
+      @oil[row * @side + column]
+        == if row == strip.row and 0 <= column - strip.left < strip.oil.size {
+          strip.oil[column - strip.left]
         } else {
-          (old @smudge)[row * @side + column]
+          (old @oil)[row * @side + column]
         }
     }
   }
 
   start = strip.row * @side + strip.left
-  for i in 0..strip.smudge.size {
+  for i in 0..strip.oil.size {
     @mist[start + i] = strip.mist[i]
     @wetness[start + i] = strip.wetness[i]
-    @smudge[start + i] = strip.smudge[i]
+    @oil[start + i] = strip.oil[i]
   }
 }
 

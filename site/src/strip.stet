@@ -11,7 +11,7 @@ pub type Strip {
   pub readonly left: u16,
   pub readonly mist: List<u8>,
   pub readonly wetness: List<u8>,
-  pub readonly smudge: List<u8>,
+  pub readonly oil: List<u8>,
   // How often it has been aired.
   turns: Int = 0,
 }
@@ -21,8 +21,8 @@ pub fn Strip.after(marks: [Mark], run: Patch, now: Int) -> Strip {
   require run.bottom == run.top + 1
   claim result.row == run.top
     and result.left == run.left
-    and result.smudge.size == run.right - run.left
-  claim every i, smudge in result.smudge { is_ghost_of(smudge, marks, run.left + i, run.top) }
+    and result.oil.size == run.right - run.left
+  claim every i, oil in result.oil { is_ghost_of(oil, marks, run.left + i, run.top) }
 
   width = run.right - run.left
   var strip = Strip {
@@ -30,12 +30,12 @@ pub fn Strip.after(marks: [Mark], run: Patch, now: Int) -> Strip {
     left: run.left,
     mist: List.filled(width, resting_mist),
     wetness: List.filled(width, u8(0)),
-    smudge: List.filled(width, u8(0)),
+    oil: List.filled(width, u8(0)),
   }
 
   for done, mark in marks {
-    invariant every i, smudge in strip.smudge {
-      is_ghost_of(smudge, marks[..done], run.left + i, run.top)
+    invariant every i, oil in strip.oil {
+      is_ghost_of(oil, marks[..done], run.left + i, run.top)
     }
 
     if not mark.patch.overlaps(run) { continue }
@@ -52,24 +52,24 @@ fn Strip.apply(edit self, mark: Mark, left: u16, right: u16) {
   (start, end) = (left - @left, right - @left)
   if mark.cause is :breath {
     first = Point(F64(left), F64(@row)) - mark.center
-    return fog_row(edit @mist[start..end], @smudge[start..end], first, mark.radius)
+    return fog_row(edit @mist[start..end], @oil[start..end], first, mark.radius)
   }
 
-  if mark.is_oily() { smear(edit @smudge[start..end], mark, left, @row) }
+  if mark.is_oily() { smear(edit @oil[start..end], mark, left, @row) }
   if mark.cause is :doodle {
-    shed_row(edit @mist[start..end], @smudge[start..end])
+    shed_row(edit @mist[start..end], @oil[start..end])
   } else if mark.cause is not :ghost {
     wipe(edit @mist[start..end], edit @wetness[start..end], mark, left, @row)
   }
 }
 
 // A finger's marks overlap, so these two save most of their time by skipping what can't change.
-fn smear(edit smudge: [u8], mark: Mark, left: u16, row: u16) {
+fn smear(edit oil: [u8], mark: Mark, left: u16, row: u16) {
   fading = if mark.cause is :doodle { fading_before(mark.tick, row) } else { 0 }
-  for i in 0..smudge.size {
-    if smudge[i] == 255 { continue }
+  for i in 0..oil.size {
+    if oil[i] == 255 { continue }
     cover = coverage(mark.center, mark.radius, u16(left + i), row)
-    smudge[i] = max(smudge[i], faded(cover, fading))
+    oil[i] = max(oil[i], faded(cover, fading))
   }
 }
 
@@ -96,6 +96,6 @@ fn Strip.air_until(edit self, tick: Int) {
     mist = u8(Int(resting_mist).clamp(mist - dried, mist + misted))
   }
 
-  for edit smudge in @smudge { smudge = faded(smudge, fading) }
+  for edit oil in @oil { oil = faded(oil, fading) }
   @turns = turns
 }
