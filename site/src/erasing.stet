@@ -1,8 +1,9 @@
 // Takes one of the visitor's strokes off the glass, with its ghost and its beads.
 import ./beads { lies_along }
 import ./glass { Glass, track_share }
+import ./grid { Patch, Side }
 import ./history { Mark, is_ghost_of }
-import ./pane { Pane, Patch, Side }
+import ./pane { Pane }
 import ./stencil { Stencil }
 import ./strip { Strip }
 

@@ -2,8 +2,9 @@
 // has touched it.
 import ./bead { Bead, Water }
 import ./beads { Beads }
+import ./grid { Side, patch_around }
 import ./history { Cause, History, Mark }
-import ./pane { Pane, Side, patch_around }
+import ./pane { Pane }
 import ./point { Point }
 import ./running { outweighs_grip }
 

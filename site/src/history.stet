@@ -1,6 +1,7 @@
 // All that has touched the glass, in order. From it, any part of the glass can be worked out again
 // as it would be without one stroke.
-import ./pane { Patch, coverage, faintest_oil }
+import ./grid { Patch, coverage }
+import ./pane { faintest_oil }
 import ./point { Point }
 
 // After four minutes, the mist shows nothing of a breath or a drip.

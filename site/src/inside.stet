@@ -7,8 +7,8 @@ import ./erasing
 import ./finger { Finger, Tip }
 import ./frame { Frame }
 import ./glass { Glass }
+import ./grid { Side }
 import ./heart
-import ./pane { Side, ticks_per_turn }
 import ./passenger
 import ./point { Point }
 import ./rect { Rect }
@@ -16,6 +16,7 @@ import ./room { Obstacle }
 import ./running { outweighs_grip }
 import ./sketch { Part }
 import ./stroke { Stroke }
+import ./turns { ticks_per_turn }
 
 pub const ticks_per_second = 60
 

@@ -1,23 +1,20 @@
 // The inner face of the glass: a square grid of cells, and the mist that lies on them.
+//
+// Take back works cells out again by other code, in strip.stet. So `wipe`, `smear` and `air_row`
+// each have a twin there that must give the very same cells, and has to change when they do. The
+// twins are kept apart so that erasing.tests can compare them.
 import ./bead { Water }
+import ./grid { Side, coverage, level, patch_around }
 import ./noise
 import ./point { Point }
 import ./strip { Strip }
+import ./turns { fading_before, turns_to_fade, turns_to_mist }
 
 // Left alone, every cell comes back to this much mist. Only breath makes it thicker.
 pub const resting_mist: u8 = 160
 
 // Oil fades to this level as it ages, and then stays.
 pub const faintest_oil: u8 = 130
-
-// The glass changes too slowly to need airing at every tick, so its rows take turns.
-pub const ticks_per_turn = 16
-
-// It takes this many turns for a unit of mist to come back, and for a unit of oil to fade.
-pub const turns_to_mist = 5
-pub const turns_to_fade = 12
-
-pub type Side = Int where 1 <= it <= 4096
 
 pub type Pane {
   pub readonly side: Side,
@@ -99,6 +96,7 @@ pub proof fn wet_glass_grips_less(roughness: u8, drier: u8, wetter: u8) {
 }
 
 // Clears the mist from a disc, leaves it wet, and returns the water that came off.
+// Its twin is `wipe` in strip.stet.
 pub fn Pane.wipe(edit self, center: Point, radius: F64) -> Water {
   claim @water() + result == old @water()
   claim @is_as_clear_as(old self)
@@ -124,6 +122,7 @@ pub fn Pane.wipe(edit self, center: Point, radius: F64) -> Water {
 }
 
 // Leaves a finger's oil on a disc, as faded as the glass's first `age` ticks would have made it.
+// Its twin is `smear` in strip.stet.
 pub fn Pane.smear(edit self, center: Point, radius: F64, age: Int = 0) {
   claim @mist == old @mist and @wetness == old @wetness
 
@@ -137,16 +136,7 @@ pub fn Pane.smear(edit self, center: Point, radius: F64, age: Int = 0) {
   }
 }
 
-// Returns how many turns a row has had before a tick.
-pub fn turns_before(tick: Int, row: u16) -> Int {
-  (tick - row % ticks_per_turn).ceil_div(ticks_per_turn)
-}
-
-// Returns how many of those have faded its oil.
-pub fn fading_before(tick: Int, row: u16) -> Size {
-  turns_before(tick, row).ceil_div(turns_to_fade)
-}
-
+// Returns the oil that's left after this many turns of fading.
 pub fn faded(oil: u8, fading: Size) -> u8 { u8(max(oil - fading, min(oil, faintest_oil))) }
 
 // Breath never thins the mist, so oil that's left under an earlier one needs this to show at all.
@@ -215,6 +205,7 @@ fn breath_held(oil: u8) -> u8 {
 
 // Lets a row dry a little, and moves its mist toward the resting level. `turn` counts the row's
 // earlier turns, since the slower changes skip most of them.
+// Its twin is `Strip.air_until`.
 pub fn Pane.air_row(edit self, row: Int, turn: Int) {
   // No ghost is ever lost to time.
   claim every cell, oil in old @oil { @oil[cell] >= min(oil, faintest_oil) }
@@ -248,33 +239,3 @@ pub fn Pane.restore(edit self, strip: Strip) {
     @oil[start + i] = strip.oil[i]
   }
 }
-
-// A rectangle of cells, which stops short of `right` and `bottom`.
-pub data Patch { left: u16, top: u16, right: u16, bottom: u16 }
-
-pub spec fn Patch.has(self, column: Int, row: Int) -> Bool {
-  @left <= column < @right and @top <= row < @bottom
-}
-
-pub fn Patch.overlaps(self, other: Patch) -> Bool {
-  @top < other.bottom and other.top < @bottom and @left < other.right and other.left < @right
-}
-
-pub fn patch_around(center: Point, radius: F64, side: Side) -> Patch {
-  Patch {
-    left: u16((center.x - radius - 1.0).to_int_clamped(0, side)),
-    top: u16((center.y - radius - 1.0).to_int_clamped(0, side)),
-    right: u16((center.x + radius + 2.0).to_int_clamped(0, side)),
-    bottom: u16((center.y + radius + 2.0).to_int_clamped(0, side)),
-  }
-}
-
-// Returns how fully a disc covers a cell. Its edge is soft, so that strokes aren't jagged.
-pub fn coverage(center: Point, radius: F64, column: u16, row: u16) -> u8 {
-  // Making a Point here would take most of the time.
-  (across, down) = (center.x - (F64(column) + 0.5), center.y - (F64(row) + 0.5))
-  level(0.5 + (radius - (across * across + down * down).sqrt()) / 2.4)
-}
-
-// Turns a share from 0 to 1 into the nearest byte.
-fn level(share: F64) -> u8 { u8((share * 255.0 + 0.5).to_int_clamped(0, 255)) }

@@ -1,6 +1,6 @@
 // A set of the pane's cells, which is made of discs.
+import ./grid { Patch, Side, coverage, patch_around }
 import ./history { Mark }
-import ./pane { Patch, Side, coverage, patch_around }
 import ./point { Point }
 
 pub type Stencil { pub readonly side: Side, cells: List<Bool> }

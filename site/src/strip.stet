@@ -1,10 +1,9 @@
 // Part of one row of the pane, worked out afresh from the marks that have been made on it.
+import ./grid { Patch, coverage }
 import ./history { Mark, is_ghost_of }
-import ./pane {
-  Patch, coverage, faded, fading_before, fog_row, resting_mist, shed_row, turns_before,
-  turns_to_fade, turns_to_mist,
-}
+import ./pane { faded, fog_row, resting_mist, shed_row }
 import ./point { Point }
+import ./turns { fading_before, turns_before, turns_to_fade, turns_to_mist }
 
 pub type Strip {
   pub readonly row: u16,
@@ -63,7 +62,8 @@ fn Strip.apply(edit self, mark: Mark, left: u16, right: u16) {
   }
 }
 
-// A finger's marks overlap, so these two save most of their time by skipping what can't change.
+// These two are the twins of `Pane.smear` and `Pane.wipe`, and must give the very same cells. A
+// finger's marks overlap, so they save most of their time by skipping what can't change.
 fn smear(edit oil: [u8], mark: Mark, left: u16, row: u16) {
   fading = if mark.cause is :doodle { fading_before(mark.tick, row) } else { 0 }
   for i in 0..oil.size {
@@ -84,7 +84,7 @@ fn wipe(edit mist: [u8], edit wetness: [u8], mark: Mark, left: u16, row: u16) {
   }
 }
 
-// Does all at once what `Pane.air_row` did in each of this row's turns before `tick`.
+// Does all at once what its twin, `Pane.air_row`, did in each of this row's turns before `tick`.
 fn Strip.air_until(edit self, tick: Int) {
   turns = turns_before(tick, @row)
   if turns <= @turns { return }
