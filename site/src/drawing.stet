@@ -20,9 +20,7 @@ pub fn Drawing.of_message(strokes: [Stroke]) -> Drawing {
 // Whether it has no ghost, no doodle, and no stroke even to put back, so that it's no loss if it's
 // thrown away.
 pub fn Drawing.is_blank(self) -> Bool {
-  @sketch.drawn == 0
-    and @inside.doodles.is_empty()
-    and @inside.glass.pane.oil.all(oil => oil == 0)
+  @sketch.drawn == 0 and @inside.doodles.is_empty() and @inside.glass.pane.oil.all(oil => oil == 0)
 }
 
 pub fn Drawing.lift_fingers(edit self) {

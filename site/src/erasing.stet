@@ -1,17 +1,22 @@
 // Takes one of the visitor's strokes off the glass, with its ghost and its beads.
 import ./beads { lies_along }
-import ./glass { Glass, track_share }
+import ./glass { Glass }
 import ./grid { Patch, Side }
 import ./history { Mark, is_ghost_of }
 import ./pane { Pane }
 import ./stencil { Stencil }
 import ./strip { Strip }
+import ./tracks
 
 // A drip also clears the mist on its way between two marks, up to this far from them.
 const drip_stride = 1.5
 
 // No bead or drip that touches a stroke reaches this far from it.
 const margin: Int = 24
+
+// Cells are worked out in strips of up to this many, for speed. A wider strip has more marks to
+// try, and narrower ones take more halving.
+const widest_strip = 40
 
 // Leaves the glass under a stroke as it would be if that had never been drawn.
 pub fn erase(edit glass: Glass, stroke: Int) {
@@ -55,7 +60,7 @@ pub fn erase(edit glass: Glass, stroke: Int) {
 
   // A track that ran along the stroke goes too, or it would show where that was.
   area = surroundings(own, side)
-  is_along = tracks_along(marks, stroke, area, side)
+  is_along = tracks.along(marks, stroke, area, side)
   var kept = List<Mark>()
   for i, mark in marks {
     invariant every other in own { stencil.covers(other) }
@@ -93,7 +98,7 @@ fn work_out_again(edit pane: Pane, stencil: Stencil, area: Patch, marks: [Mark],
   if not stencil.has_any_in(area) { return }
   near = marks.filter(mark => mark.patch.overlaps(area))
   (width, height) = (area.right - area.left, area.bottom - area.top)
-  if width > max(height, 40) {
+  if width > max(height, widest_strip) {
     middle = area.left + width / 2
     work_out_again(edit pane, stencil, Patch { ..area, right: middle }, near, now)
     work_out_again(edit pane, stencil, Patch { ..area, left: middle }, near, now)
@@ -117,50 +122,6 @@ fn work_out_again(edit pane: Pane, stencil: Stencil, area: Patch, marks: [Mark],
       pane.restore(Strip.after(near, run, now))
     }
   }
-}
-
-// Says which marks a drip made while it touched the stroke, unless it ran straight across.
-fn tracks_along(marks: [Mark], stroke: Int, area: Patch, side: Side) -> List<Bool> {
-  claim result.size == marks.size
-    and every i, mark in marks { not result[i] or mark.cause is :drip(_, _) }
-
-  var is_along = List.filled(marks.size, false), is_on_stroke = List.filled(marks.size, false)
-  var drawn = Stencil(side), stroke_radius: F64? = none
-
-  // For each cell that a drip from elsewhere has reached, how high it was when it met the stroke.
-  var came_in_at = Map<Int, F64>()
-  for i, mark in marks {
-    if mark.is_of(stroke) {
-      drawn.add(mark.center, mark.radius, mark.patch)
-      stroke_radius = mark.radius
-    }
-
-    :drip(from, to) = mark.cause else continue
-    if not mark.patch.overlaps(area) { continue }
-    bead_radius = mark.radius / track_share
-    if stroke_radius is some(radius) and drawn.touches(mark.center, bead_radius) {
-      is_on_stroke[i] = true
-      longest_crossing = 2.5 * (radius + bead_radius)
-      if came_in_at.get(from) is some(y) and mark.center.y - y <= longest_crossing {
-        came_in_at[to] = y
-      } else {
-        is_along[i] = true
-      }
-    } else {
-      came_in_at[to] = mark.center.y
-    }
-  }
-
-  // To have crossed, it also has to have come out again.
-  var leading_out = Set<Int>()
-  for i, mark in reverse marks {
-    :drip(from, to) = mark.cause else continue
-    if not mark.patch.overlaps(area) { continue }
-    if is_on_stroke[i] and not leading_out.has(to) { is_along[i] = true }
-    if not is_along[i] { leading_out.add(from) }
-  }
-
-  is_along
 }
 
 // Returns a patch that holds these marks, with a margin.

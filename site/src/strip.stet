@@ -33,9 +33,7 @@ pub fn Strip.after(marks: [Mark], run: Patch, now: Int) -> Strip {
   }
 
   for done, mark in marks {
-    invariant every i, oil in strip.oil {
-      is_ghost_of(oil, marks[..done], run.left + i, run.top)
-    }
+    invariant every i, oil in strip.oil { is_ghost_of(oil, marks[..done], run.left + i, run.top) }
 
     if not mark.patch.overlaps(run) { continue }
     strip.air_until(mark.tick)
