@@ -5,6 +5,7 @@ import widgets/toasts
 import widgets/tooltips
 
 import ./car
+import ./clock
 import ./commands
 import ./dashboard { Dashboard }
 import ./double_press
@@ -25,7 +26,7 @@ import ./windshield { Windshield }
 // task, and leave the wipers no way round those in car.stet and commands.stet. Time has one way in.
 claim never uses Inside.tick except [Windshield.tick]
 claim never uses Windshield.tick except [car.tick]
-claim never uses car.tick except [picture.catch_up]
+claim never uses car.tick except [clock.catch_up]
 
 // The functions that replace the glass are reached only by Clean, opening a link, or their Undo.
 claim never uses Windshield.new except [car.first_windshield]

@@ -1,4 +1,3 @@
-// What has the keys after a press on the glass.
 import test_tabs { BrowserTab, css, role, wait }
 
 import ./helpers { bar_link, canvas, draw, draw_bar, is_clear, link, open_car, right_click, send }

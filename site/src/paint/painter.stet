@@ -9,7 +9,14 @@ import ./fog { Fog }
 import ./layer { Layer }
 import ./scenery { Scenery }
 
-pub type Painter { screen: Layer, cabin: Layer, scenery: Scenery, fog: Fog, drops: Drops }
+pub type Painter {
+  screen: Layer,
+  cabin: Layer,
+  scenery: Scenery,
+  fog: Fog,
+  drops: Drops,
+  wiped_before: Int,
+}
 
 // The fog is slow to set up, and doesn't depend on the size, so it's passed from painter to
 // painter.
@@ -22,8 +29,19 @@ pub fn Painter.new(
   cabin = Layer(frame, pixels_per_cell)
   bodywork.paint_cabin(cabin)
   screen = Layer.on(canvas, frame, pixels_per_cell)
-  Painter { screen, cabin, scenery: Scenery(frame), fog, drops: Drops() }
+  Painter {
+    screen,
+    cabin,
+    scenery: Scenery(frame),
+    fog,
+    drops: Drops(),
+    wiped_before: layer.wiped_canvases,
+  }
 }
+
+// Whether a reset of the browser's graphics has wiped any canvas since this painter was made. Much
+// is painted only once, so it then takes a new painter to mend the picture.
+pub fn Painter.is_spoiled(self) -> Bool { layer.wiped_canvases != @wiped_before }
 
 // The layers go on from back to front, so nothing outside can cover anything inside.
 pub fn Painter.paint(self, windshield: Windshield, seconds: F64) {
