@@ -1,4 +1,3 @@
-import browser
 import router
 import widgets/shortcuts
 import widgets/toasts
@@ -20,6 +19,7 @@ import ./opening
 import ./pane { Pane }
 import ./picture { Picture }
 import ./sketch { Sketch }
+import ./undo
 import ./windshield { Windshield }
 
 // A drawing goes only by time, breath, cleaning or Take back. These claims cover every handler and
@@ -60,6 +60,9 @@ claim never uses Sketch.put_back except [car.put_back]
 claim never uses Sketch.start except [car.press, car.drag]
 claim never uses Sketch.extend except [car.drag]
 
+// Undo is the only button on a notice, which is how double_press.stet knows it.
+claim never uses toasts.show_with_button except [undo.wait_for_undo]
+
 task read_link {
   restart on router.fragment()
 
@@ -77,18 +80,18 @@ view Page() {
 
   <main
     class="dark"
-    on.mount={double_press.guard(element)}
-    on.pointerdown={double_press.hear(event)}
     on.keydown={
       if not event.repeat and @listener.press(event, commands.keyed) is some(command) {
         commands.run(command)
       }
     }
   >
-    <Picture/>
-    <Dashboard/>
-    if commands.shows_help { <Help/> }
-    <toasts.ToastList/>
-    <tooltips.Tooltips/>
+    <double_press.Guard>
+      <Picture/>
+      <Dashboard/>
+      if commands.shows_help { <Help/> }
+      <toasts.ToastList/>
+      <tooltips.Tooltips/>
+    </double_press.Guard>
   </main>
 }

@@ -4,8 +4,6 @@ import widgets/toasts
 import ./car
 import ./drawing { Drawing }
 
-pub const label = "Undo"
-
 // The compiler lets no code drop one of these, so each has to be passed to `offer`.
 pub unique type Displaced { pub readonly drawing: Drawing } must finish
 
@@ -20,7 +18,7 @@ pub fn offer(take displaced: Displaced, notice: Str) {
 action wait_for_undo(drawing: Drawing, notice: Text) {
   overlap if running
 
-  if await toasts.show_with_button(notice, label, duration: 6s) {
+  if await toasts.show_with_button(notice, "Undo", duration: 6s) {
     offer(car.swap(drawing), "What was on the glass before is back.")
   }
 }
