@@ -185,7 +185,7 @@ pub fn breathe() {
   claim @windshield.inside.still_shows(old @windshield.inside) and identical(@sketch, old @sketch)
 
   center = @frame.at(0.5, 0.7)
-  exhale(center, 1.15 * center.distance_to(@frame.at(0.0, 0.0)))
+  exhale(center, 1.15 * center.distance_to(@frame.area().top_left()))
 }
 
 pub fn puff(at: Point) {

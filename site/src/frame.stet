@@ -1,6 +1,7 @@
 // The part of the windshield that the window shows. The glass is always the same square, and the
 // window's longer side spans it. So resizing the window, or turning a phone, loses no drawing.
 import ./point { Point }
+import ./rect { Rect }
 
 pub const glass_side = 640
 pub const middle = Point(320.0, 320.0)
@@ -19,10 +20,13 @@ pub fn Frame.at(self, across: F64, down: F64) -> Point {
   middle + Point(@width * (across - 0.5), @height * (down - 0.5))
 }
 
+// Returns the picture's rectangle on the glass.
+pub fn Frame.area(self) -> Rect { Rect(@at(0.0, 0.0), @at(1.0, 1.0)) }
+
 // Whether a point is in the picture, which includes its edges.
 pub fn Frame.shows(self, point: Point) -> Bool {
-  (first, last) = (@at(0.0, 0.0), @at(1.0, 1.0))
-  first.x <= point.x <= last.x and first.y <= point.y <= last.y
+  area = @area()
+  area.left <= point.x <= area.right and area.top <= point.y <= area.bottom
 }
 
 // Returns the ends of the part of a straight line that's in the picture, if any of it is.
@@ -39,18 +43,18 @@ pub fn Frame.first_shown(self, from: Point, to: Point) -> Point? {
   claim if result is some(point) { @shows(point) } else { not @shows(from) and not @shows(to) }
   claim if @shows(from) { result == from }
 
-  (first, last) = (@at(0.0, 0.0), @at(1.0, 1.0))
+  area = @area()
 
   // Follow the line until it's between the sides, and then until it's between the top and bottom.
   var point = from
-  if max(point.x, to.x) < first.x or min(point.x, to.x) > last.x { return none }
-  x = point.x.clamp(first.x, last.x)
+  if max(point.x, to.x) < area.left or min(point.x, to.x) > area.right { return none }
+  x = point.x.clamp(area.left, area.right)
   if x != point.x {
     point = Point(x, point.toward(to, (x - point.x) / (to.x - point.x)).y)
   }
 
-  if max(point.y, to.y) < first.y or min(point.y, to.y) > last.y { return none }
-  y = point.y.clamp(first.y, last.y)
+  if max(point.y, to.y) < area.top or min(point.y, to.y) > area.bottom { return none }
+  y = point.y.clamp(area.top, area.bottom)
   if y != point.y {
     point = Point(point.toward(to, (y - point.y) / (to.y - point.y)).x, y)
   }

@@ -9,6 +9,7 @@ import codec
 
 import ./frame { Frame, middle }
 import ./point { Point }
+import ./rect { Rect }
 import ./stroke { Stroke }
 
 // A stroke may stray this far off any edge of the glass, and is held there beyond that.
@@ -80,13 +81,9 @@ fn work_to_draw(stroke: Stroke) -> F64 {
 // Centers a drawing, and shrinks it if it must, since it may come from a screen of another shape.
 pub fn fitted(strokes: [Stroke], frame: Frame) -> List<Stroke> {
   points = strokes.flat_map(stroke => stroke.points)
-  var low = points.first() else return []
-  var high = low
-  for point in points {
-    low = Point(min(low.x, point.x), min(low.y, point.y))
-    high = Point(max(high.x, point.x), max(high.y, point.y))
-  }
-
+  if points.is_empty() { return [] }
+  bounds = Rect.around(points, 0.0)
+  (low, high) = (bounds.top_left(), bounds.bottom_right())
   (size, center) = (high - low, low.toward(high, 0.5))
   shrinkage = max(max(size.x / (0.82 * frame.width), size.y / (0.74 * frame.height)), 1.0)
   strokes.map(stroke => Stroke {

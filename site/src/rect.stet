@@ -23,8 +23,12 @@ pub fn Rect.around(points: [Point], radius: F64) -> Rect {
   Rect(low - Point(radius, radius), high + Point(radius, radius))
 }
 
+pub fn Rect.top_left(self) -> Point { Point(@left, @top) }
+
+pub fn Rect.bottom_right(self) -> Point { Point(@right, @bottom) }
+
 pub fn Rect.shifted(self, step: Point) -> Rect {
-  Rect(Point(@left, @top) + step, Point(@right, @bottom) + step)
+  Rect(@top_left() + step, @bottom_right() + step)
 }
 
 pub spec fn Rect.leaves_out(self, point: Point) -> Bool {

@@ -19,8 +19,8 @@ pub fn Obstacle.is_clear_of(self, area: Rect) -> Bool { @core.distance_to(area) 
 
 // These two allow for all that paint/bodywork.stet paints, in a frame of any shape.
 pub fn within_car_frame(frame: Frame) -> Rect {
-  inset = Point(0.05 * frame.width + 6.0, 18.0)
-  Rect(frame.at(0.0, 0.0) + inset, frame.at(1.0, 1.0) - inset)
+  (picture, inset) = (frame.area(), Point(0.05 * frame.width + 6.0, 18.0))
+  Rect(picture.top_left() + inset, picture.bottom_right() - inset)
 }
 
 pub fn around_mirror(frame: Frame) -> Rect {

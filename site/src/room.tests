@@ -81,7 +81,7 @@ test "the car's frame and the mirror hide none of the room, in any window" with 
 
   for x in [mirror.left - 1.0, mirror.right + 1.0] { border.push(Point(x, mirror.top + 20.0)) }
   border.push(Point(320.0, mirror.bottom + 1.0))
-  corner = frame.at(0.0, 0.0)
+  corner = frame.area().top_left()
   for point in border {
     expect brightness(tab, point.x - corner.x, point.y - corner.y) > 50
   }

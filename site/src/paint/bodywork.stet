@@ -53,9 +53,9 @@ fn paint_vignette(pen: Pen, frame: Frame) {
 }
 
 fn trace_opening(pen: Pen, frame: Frame) {
-  (top_left, bottom_right) = (frame.at(0.0, 0.0), frame.at(1.0, 1.0))
-  (left, right) = (top_left.x - 3.0, bottom_right.x + 3.0)
-  (top, bottom) = (top_left.y + 9.0, bottom_right.y - 1.0)
+  area = frame.area()
+  (left, right) = (area.left - 3.0, area.right + 3.0)
+  (top, bottom) = (area.top + 9.0, area.bottom - 1.0)
   (lean, center) = (0.05 * frame.width, (left + right) / 2.0)
   pen.begin_path()
   pen.move_to(left + lean + 24.0, top)

@@ -42,10 +42,10 @@ fn shade(edit bytes: [u8], mist: [u8], grain: [u8], frame: Frame) {
   // With this, the loop needs no checks on its indexes, which makes it several times faster.
   require mist.size == grain.size == glass_side * glass_side and bytes.size == 4 * mist.size
 
-  (first, last) = (frame.at(0.0, 0.0), frame.at(1.0, 1.0))
-  for row in nearest_cell(first.y - 1.0)..=nearest_cell(last.y + 1.0) {
+  area = frame.area()
+  for row in nearest_cell(area.top - 1.0)..=nearest_cell(area.bottom + 1.0) {
     row_above = max(row - 1, 0)
-    for column in nearest_cell(first.x - 1.0)..=nearest_cell(last.x + 1.0) {
+    for column in nearest_cell(area.left - 1.0)..=nearest_cell(area.right + 1.0) {
       cell = row * glass_side + column
       here = mist[cell]
 

@@ -21,7 +21,7 @@ pub fn Layer.on(canvas: HTMLCanvasElement, frame: Frame, pixels_per_cell: F64) -
   width = max((frame.width * pixels_per_cell).round(), 1.0)
   height = max((frame.height * pixels_per_cell).round(), 1.0)
   pen = sized_pen(canvas, width, height)
-  corner = frame.at(0.0, 0.0)
+  corner = frame.area().top_left()
   pen.scale(width / frame.width, height / frame.height)
   pen.translate(-corner.x, -corner.y)
   Layer { pen, frame }
@@ -39,7 +39,7 @@ fn sized_pen(canvas: HTMLCanvasElement, width: F64, height: F64) -> Pen {
 
 // Draws the whole of another layer over the whole of this one.
 pub fn Layer.cover_with(self, other: Layer, mode: GlobalCompositeOperation = :source_over) {
-  corner = @frame.at(0.0, 0.0)
+  corner = @frame.area().top_left()
   @pen.global_composite_operation = mode
   @pen.draw_image(other.pen.canvas, corner.x, corner.y, @frame.width, @frame.height)
   @pen.global_composite_operation = :source_over
