@@ -11,6 +11,8 @@ pub type Breath { pub readonly center: Point, pub readonly reach: F64, age: Int 
 
 pub fn Breath.new(center: Point, reach: F64) -> Breath { Breath { center, reach } }
 
+pub spec fn Breath.is_new(self) -> Bool { @age == 0 }
+
 pub fn Breath.is_spent(self) -> Bool { @age >= lifetime_ticks }
 
 // Goes from 0 to 1 as the breath is let out.

@@ -185,18 +185,20 @@ pub fn breathe() {
   claim @windshield.inside.still_shows(old @windshield.inside) and identical(@sketch, old @sketch)
 
   center = @frame.at(0.5, 0.7)
-  exhale(center, 1.15 * center.distance_to(@frame.area().top_left()))
+  exhale(Breath(center, 1.15 * center.distance_to(@frame.area().top_left())))
 }
 
 pub fn puff(at: Point) {
   claim @windshield.inside.still_shows(old @windshield.inside) and identical(@sketch, old @sketch)
 
-  exhale(at, puff_reach)
+  exhale(Breath(at, puff_reach))
 }
 
-fn exhale(center: Point, reach: F64) {
-  @windshield.inside.bring_out_doodles(Breath(center, reach), @frame)
-  @windshield.inside.breathe(center, reach)
+fn exhale(breath: Breath) {
+  proved require breath.is_new()
+
+  @windshield.inside.bring_out_doodles(breath, @frame)
+  @windshield.inside.breathe(breath)
   if @hint != Hint.draw { @hint = none }
 }
 

@@ -23,7 +23,7 @@ pub type Doodle {
   claim every method { @hidden.is_empty() or identical(self, old self) }
 
 pub fn Doodle.new(lines: [List<Point>]) -> Doodle {
-  hidden = lines.flat_map(points => Stroke { radius: dab_radius, points }.path(1.5))
+  hidden = lines.flat_map(points => Stroke { radius: dab_radius, points }.dabs())
   usual = Rect.around(hidden, dab_radius)
   Doodle { usual, area: usual, hidden }
 }

@@ -1,5 +1,6 @@
 // What Take back leaves on the glass, cell by cell. take_back.tests tries it on the page.
 import ./bead { Bead }
+import ./breath { Breath }
 import ./finger { Tip }
 import ./inside {
   Inside, add_bead, draw, leave_doodle_dab, remove_beads, run_for, ticks_per_second,
@@ -34,7 +35,7 @@ fn after(deeds: [Deed], missing: [Hand]) -> Inside {
       :leave_ghost(x, y, to_x, to_y) =>
         inside.leave_ghosts([Stroke { radius: 4.0, points: [spot(x, y), spot(to_x, to_y)] }])
       :leave_doodle(x, y) => leave_doodle_dab(edit inside, spot(x, y))
-      :breathe(x, y) => inside.breathe(spot(x, y), 40.0)
+      :breathe(x, y) => inside.breathe(Breath(spot(x, y), 40.0))
       :wait(ticks) => run_for(edit inside, ticks)
     }
   }
@@ -168,7 +169,7 @@ test "a track that has been forgotten, after a breath or with age, doesn't come 
   add_bead(edit inside, Bead { at: Point(30.0, 5.0), water: 250_000 })
   run_for(edit inside, 4 * ticks_per_second)
   remove_beads(edit inside)
-  if is_breathed_on { inside.breathe(Point(30.0, 30.0), 80.0) }
+  if is_breathed_on { inside.breathe(Breath(Point(30.0, 30.0), 80.0)) }
   run_for(edit inside, (if is_breathed_on { 2 } else { 242 }) * ticks_per_second)
   expect inside.glass.history.marks().all(mark => mark.cause is :breath)
   before = copy inside.glass.pane.mist

@@ -107,7 +107,7 @@ pub fn Inside.leave_ghosts(edit self, strokes: [Stroke]) {
   claim @glass.pane.mist == old @glass.pane.mist
 
   for stroke in strokes {
-    for point in stroke.path(1.5) { @glass.leave_ghost(point, stroke.radius) }
+    for point in stroke.dabs() { @glass.leave_ghost(point, stroke.radius) }
   }
 }
 
@@ -150,16 +150,20 @@ pub fn Inside.bring_out_doodles(edit self, breath: Breath, frame: Frame) {
   }
 }
 
-pub fn Inside.breathe(edit self, center: Point, reach: F64) {
+pub fn Inside.breathe(edit self, breath: Breath) {
+  proved require breath.is_new()
+
   // No breath goes unanswered, and none cuts another short.
-  claim identical(@breaths.last(), some(Breath(center, reach)))
-    or any breath in @breaths { breath.center == center and breath.reach == reach }
-  claim every earlier in old @breaths {
-    any breath in @breaths { identical(breath, earlier) }
+  claim identical(@breaths.last(), some(breath)) or any other in @breaths {
+    other.center == breath.center and other.reach == breath.reach
   }
 
-  repeats = @breaths.count(breath => breath.center == center and breath.reach == reach)
-  if repeats < most_repeats { @breaths.push(Breath(center, reach)) }
+  claim every earlier in old @breaths {
+    any other in @breaths { identical(other, earlier) }
+  }
+
+  repeats = @breaths.count(other => other.center == breath.center and other.reach == breath.reach)
+  if repeats < most_repeats { @breaths.push(breath) }
 }
 
 // The bead is still in its place, unless it has merged or dried up there.

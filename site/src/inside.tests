@@ -68,7 +68,7 @@ test "a drawing lasts for a minute, is gone in four, and comes back with a breat
   run_for(edit inside, 180 * ticks_per_second)
   expect inside.glass.pane.mist.all(mist => mist == 160)
 
-  inside.breathe(Point(30.0, 30.0), 80.0)
+  inside.breathe(Breath(Point(30.0, 30.0), 80.0))
   run_for(edit inside, 2 * ticks_per_second)
   expect mist_at(inside.glass.pane, Point(20.0, 20.0)) < 170
     and mist_at(inside.glass.pane, Point(40.0, 20.0)) > 240
@@ -85,7 +85,7 @@ test "a ghost comes back whole where a drip has run across it" {
   // In five seconds, a track gets back four units of mist at most.
   expect row.any(x => mist_at(inside.glass.pane, Point(x, 30.0)) <= 4)
 
-  inside.breathe(Point(30.0, 30.0), 80.0)
+  inside.breathe(Breath(Point(30.0, 30.0), 80.0))
   run_for(edit inside, 2 * ticks_per_second)
   expect row.all(
     x => mist_at(inside.glass.pane, Point(x, 30.0)) <= 160
@@ -99,7 +99,7 @@ test "a breath feeds each held bead once where it is, while another runs and all
   add_bead(edit inside, Bead { at: small, water: 412 })
   add_bead(edit inside, Bead { at: large, water: 20_012 })
   add_bead(edit inside, Bead { at: Point(80.0, 20.0), water: 150_000 })
-  inside.breathe(Point(25.0, 20.0), 30.0)
+  inside.breathe(Breath(Point(25.0, 20.0), 30.0))
   run_for(edit inside, 2 * ticks_per_second)
 
   // They each lose 12 once before the breath reaches them, and seven times after.
@@ -114,7 +114,7 @@ test "breath fattens a bead until it runs, and leaves alone one that's out of it
   (near, far) = (Point(20.0, 20.0), Point(80.0, 20.0))
   for at in [near, far] { add_bead(edit inside, Bead { at, water: 40_000 }) }
   for _ in 0..4 {
-    inside.breathe(near, 30.0)
+    inside.breathe(Breath(near, 30.0))
     run_for(edit inside, 2 * ticks_per_second)
   }
 
@@ -124,10 +124,10 @@ test "breath fattens a bead until it runs, and leaves alone one that's out of it
 
 test "the same breath spreads only three times at once, which leaves room for any other" {
   var inside = Inside(10)
-  for _ in 0..9 { inside.breathe(Point(5.0, 5.0), 80.0) }
+  for _ in 0..9 { inside.breathe(Breath(Point(5.0, 5.0), 80.0)) }
   expect inside.breaths.size == 3
-  inside.breathe(Point(5.0, 5.0), 400.0)
-  inside.breathe(Point(6.0, 5.0), 80.0)
+  inside.breathe(Breath(Point(5.0, 5.0), 400.0))
+  inside.breathe(Breath(Point(6.0, 5.0), 80.0))
   expect inside.breaths.size == 5
 }
 
@@ -145,7 +145,7 @@ test "on fresh glass, a heavier drip runs faster, up to 1.3 cells a tick" {
 test "a drip that keeps pace with the edge of a breath isn't fed again and again" {
   var inside = Inside(160)
   add_bead(edit inside, Bead { at: Point(80.0, 20.0), water: 180_000 })
-  inside.breathe(Point(80.0, 12.0), 80.0)
+  inside.breathe(Breath(Point(80.0, 12.0), 80.0))
   while not inside.breaths.is_empty() {
     before = heaviest(inside.glass).water
     inside.tick()
@@ -159,7 +159,7 @@ test "a drip can be chased down the whole glass with right clicks" {
   for to in [Point(300.0, 90.0), Point(315.0, 60.0)] { inside.drag(1, to) }
   inside.lift(1)
   for _ in 0..21 {
-    inside.breathe(heaviest(inside.glass).at.below(-4.0), 80.0)
+    inside.breathe(Breath(heaviest(inside.glass).at.below(-4.0), 80.0))
     run_for(edit inside, 33)
   }
 
@@ -175,7 +175,7 @@ test "whatever two fingers and a mouth do, no two beads are left overlapping" (m
       :press(is_left, tip, x, y) => inside.press(Int(is_left), tip, Point(F64(x), F64(y)))
       :drag(is_left, x, y) => inside.drag(Int(is_left), Point(F64(x), F64(y)))
       :lift(is_left) => inside.lift(Int(is_left))
-      :breathe(x, y) => inside.breathe(Point(F64(x), F64(y)), 90.0)
+      :breathe(x, y) => inside.breathe(Breath(Point(F64(x), F64(y)), 90.0))
       :wait => run_for(edit inside, 10)
     }
 

@@ -1,3 +1,4 @@
+import ./breath { Breath }
 import ./frame { Frame, middle }
 
 test "the wipers and a breath are heard only while they last" {
@@ -6,7 +7,7 @@ test "the wipers and a breath are heard only while they last" {
   var windshield = Windshield(frame)
   expect voice.loudness(windshield) == 0.0
   windshield.set_wipers(:slow)
-  windshield.inside.breathe(middle, 20.0)
+  windshield.inside.breathe(Breath(middle, 20.0))
   for _ in 0..30 { windshield.tick(frame) }
   expect voice.loudness(windshield) > 0.3
   windshield.set_wipers(:off)
