@@ -27,9 +27,7 @@ pub fn Rect.top_left(self) -> Point { Point(@left, @top) }
 
 pub fn Rect.bottom_right(self) -> Point { Point(@right, @bottom) }
 
-pub fn Rect.shifted(self, step: Point) -> Rect {
-  Rect(@top_left() + step, @bottom_right() + step)
-}
+pub fn Rect.shifted(self, step: Point) -> Rect { Rect(@top_left() + step, @bottom_right() + step) }
 
 pub spec fn Rect.leaves_out(self, point: Point) -> Bool {
   point.x < @left or point.x > @right or point.y < @top or point.y > @bottom

@@ -1,7 +1,7 @@
 // Paints the street twice: as it looks through clear glass, and as the fog is lit by it.
 import browser
 
-import ../frame { Frame, glass_side }
+import ../frame { Frame }
 import ../noise { scatter }
 import ../street { Place, steady_lights, vanishing_point }
 import ../traffic
